@@ -1,0 +1,127 @@
+// A toffee in the hand. Pressing and letting go are the only things that change it, and each of
+// them returns the noises that it makes, so the page sounds the very noises that are judged.
+import ./listening { Noise }
+
+pub const crackle_ms = 180
+pub const creak_ms = 160
+
+// A peel begins by finding the edge, which rustles and gets nowhere. So tapping never peels.
+pub const find_edge_ms = 150
+
+// Fingers need this long from one twist to the next, or one note could hide them all.
+pub const regrip_ms = 450
+
+pub type Step = twist | peel(ms: Size)
+pub data Wrapper { steps: List<Step>, is_stiff: Bool = false }
+
+pub type Grip = loose | twisting | peeling(rustle: Noise)
+
+// What letting go does to the sound: it may stop a rustle, and it may bring on a creak.
+pub data Release { rustle_end: Int? = none, creak: Noise? = none }
+
+pub type Unwrapping {
+  pub readonly wrapper: Wrapper,
+  pub readonly beat: Int,
+  pub readonly grip: Grip = :loose,
+  pub readonly steps_done: Int = 0,
+  pub readonly next_twist_at: Int = 0,
+  peeled_ms: Int = 0,
+  // Every noise but a rustle that's still being held.
+  settled: List<Noise> = [],
+}
+  claim 0 <= @steps_done <= @wrapper.steps.size
+  // No twist comes undone without its crackle.
+  claim @settled.count(noise => noise.kind == :crackle)
+    == @wrapper.steps[..@steps_done].count(step => step == :twist)
+  claim if @grip is :peeling(rustle) {
+    rustle.kind == :rustle and @wrapper.steps.get(@steps_done) is some(:peel(_))
+  }
+
+pub fn Unwrapping.new(take wrapper: Wrapper, beat: Int) -> Unwrapping {
+  Unwrapping { wrapper, beat }
+}
+
+pub fn Unwrapping.step(self) -> Step? { @wrapper.steps.get(@steps_done) }
+
+pub fn Unwrapping.is_open(self) -> Bool { @steps_done == @wrapper.steps.size }
+
+// Everything that has sounded or is bound to. A rustle that's held has sounded until `now`.
+pub fn Unwrapping.noises(self, now: Int) -> List<Noise> {
+  :peeling(rustle) = @grip else return @settled
+  @settled + [cut_short(rustle, now)]
+}
+
+// How much of the present step has been peeled, from 0 to 1.
+pub fn Unwrapping.peeled_share(self, now: Int) -> F64 {
+  some(:peel(whole)) = @step() else return 0.0
+  held = if @grip is :peeling(rustle) { peeled_by(cut_short(rustle, now)) } else { 0 }
+  F64(@peeled_ms + held) / F64(whole)
+}
+
+fn cut_short(rustle: Noise, time: Int) -> Noise {
+  Noise { ..rustle, end: min(rustle.end, max(time, rustle.start + find_edge_ms)) }
+}
+
+fn peeled_by(rustle: Noise) -> Int { rustle.end - rustle.start - find_edge_ms }
+
+// Returns the noise that starts. A rustle lasts until its peel is done, unless it's let go sooner.
+pub fn Unwrapping.press(edit self, time: Int) -> Noise? {
+  claim if result is some(noise) { noise.start == time } else { identical(self, old self) }
+  claim if result is some(noise) {
+    if old @step() == some(:twist) {
+      @settled == old @settled + [noise] and noise.kind == :crackle
+    } else {
+      @settled == old @settled and @grip == :peeling(noise)
+    }
+  }
+
+  if @grip != :loose { return none }
+  match try @step() {
+    :twist => {
+      if time < @next_twist_at { return none }
+      crackle = Noise { kind: :crackle, start: time, end: time + crackle_ms }
+      @grip = :twisting
+      @steps_done += 1
+      @next_twist_at = time + regrip_ms
+      @settled.push(crackle)
+      crackle
+    }
+    :peel(whole) => {
+      rustle = Noise { kind: :rustle, start: time, end: time + find_edge_ms + whole - @peeled_ms }
+      @grip = :peeling(rustle)
+      rustle
+    }
+  }
+}
+
+pub fn Unwrapping.let_go(edit self, time: Int) -> Release {
+  // A stiff wrapper creaks exactly a beat after it's let go, and no other wrapper ever does.
+  claim (result.creak is not none) == (@wrapper.is_stiff and old @grip != :loose)
+  claim if result.creak is some(creak) { creak.start == time + @beat and @settled.last() == creak }
+  claim @grip == :loose
+
+  if @grip == :loose { return Release {} }
+  rustle_end = @stop_peeling(time)
+  @grip = :loose
+  if not @wrapper.is_stiff { return Release { rustle_end } }
+
+  creak = Noise { kind: :creak, start: time + @beat, end: time + @beat + creak_ms }
+  @settled.push(creak)
+  Release { rustle_end, creak }
+}
+
+// Returns when the rustle ends, if there is one.
+fn Unwrapping.stop_peeling(edit self, time: Int) -> Int? {
+  :peeling(whole) = @grip else return none
+  rustle = cut_short(whole, time)
+  if rustle == whole {
+    @steps_done += 1
+    @peeled_ms = 0
+  } else {
+    @peeled_ms += peeled_by(rustle)
+  }
+
+  @grip = :loose
+  @settled.push(rustle)
+  rustle.end
+}
