@@ -8,7 +8,9 @@ import ./unwrapping { Unwrapping, Wrapper }
 pub const leeway_ms = 100
 
 const tap_ms = 60
-const longest_hold_beats = 10
+
+// How long a plan may keep hold of a stiff wrapper, waiting for cover for its creak.
+const longest_wait_beats = 4
 
 pub data Hold { from: Int, to: Int }
 
@@ -39,7 +41,7 @@ fn finish(piece: Piece, hand: Unwrapping, free_at: Int) -> List<Hold>? {
     for to in moments_to_let_go(piece, hand, from) {
       hold = Hold { from, to }
       next = after_hold(hand, hold)
-      if next == hand or not is_harmless(piece, next.noises(to)) { continue }
+      if not is_harmless(piece, next.noises(to)) { continue }
       rest = finish(piece, next, max(to + 2 * leeway_ms, next.next_twist_at)) else continue
       return [hold] + rest
     }
@@ -48,17 +50,19 @@ fn finish(piece: Piece, hand: Unwrapping, free_at: Int) -> List<Hold>? {
   none
 }
 
-// The most promising comes first, which is the longest peel or the shortest twist.
-fn moments_to_let_go(piece: Piece, hand: Unwrapping, from: Int) -> List<Int> {
-  is_twist = hand.step() == :twist
-  var moments: List<Int> = [from + tap_ms]
-  if not is_twist { moments = piece.notes.map(note => note.end - leeway_ms) }
+// The most promising comes first: the soonest that finishes the step, and then the longest that
+// doesn't.
+fn moments_to_let_go(piece: Piece, take hand: Unwrapping, from: Int) -> List<Int> {
+  noise = hand.press(from) else return []
+  done_at = if noise.kind == :crackle { from + tap_ms } else { noise.end + leeway_ms }
+  var moments = [done_at] + piece.notes.map(note => note.end - leeway_ms)
   if hand.wrapper.is_stiff {
     moments.extend(piece.notes.map(note => note.start + leeway_ms - piece.beat))
   }
 
-  moments.retain(to => from + tap_ms <= to <= from + longest_hold_beats * piece.beat)
-  moments.sorted_by(to => if is_twist { to } else { -to })
+  latest = if hand.wrapper.is_stiff { done_at + longest_wait_beats * piece.beat } else { done_at }
+  moments.retain(to => from + tap_ms <= to <= latest)
+  moments.sorted_by(to => (to < done_at, (to - done_at).abs()))
 }
 
 fn is_harmless(piece: Piece, noises: [Noise]) -> Bool {
