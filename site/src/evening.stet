@@ -1,0 +1,90 @@
+// The recital that's under way: its clock, and the toffee in your hand.
+import ./rules/programme { recitals }
+import ./rules/unwrapping { Unwrapping }
+import ./sound/speaker { Cue, Speaker }
+
+const applause_ms = 2800
+
+pub type Scene = waiting | playing
+
+// What's pressing on the wrapper. Only the same key or finger can let go of it.
+pub type Holder = key(code: Text) | pointer(id: Int)
+
+pub var scene = Scene.waiting
+pub var number = 0
+pub var hand = fresh_hand(0)
+pub var is_soundless = false
+var holder: Holder? = none
+
+// The moment that's being heard, and how much later than that a noise made now would sound.
+pub var now = 0
+var lag = 0
+
+pub live recital = recitals[@number]
+pub live piece = @recital.piece
+pub live reach = @now + @lag
+pub live noises = @hand.noises(@reach)
+
+fn fresh_hand(index: Int) -> Unwrapping {
+  Unwrapping(recitals[index].wrapper, recitals[index].piece.beat)
+}
+
+pub fn begin() {
+  clapping = Cue.applause(@piece.end, @piece.end + applause_ms)
+  @hand = fresh_hand(@number)
+  @holder = none
+  enter(:playing, @piece.notes.map(note => Cue.bowed(note)) + [clapping])
+}
+
+fn enter(next: Scene, cues: [Cue]) {
+  @is_soundless = not Speaker.begin(cues)
+  if @is_soundless { return }
+  @scene = next
+  @now = Speaker.clock().heard
+}
+
+pub fn press(take by: Holder) {
+  if @scene != :playing or @holder is not none { return }
+  time = Speaker.clock().soonest
+
+  // The clock starts below 0, so the second half of a double click on Begin makes no noise.
+  if not (0 <= time < @piece.end) { return }
+  @holder = by
+  if @hand.press(time) is some(noise) { Speaker.play(noise) }
+}
+
+pub fn lift(by: Holder) {
+  if @holder == by { let_go(Speaker.clock().soonest) }
+}
+
+fn let_go(time: Int) {
+  @holder = none
+  release = @hand.let_go(time)
+  if release.rustle_end is some(end) { Speaker.cut_short(end) }
+  if release.creak is some(creak) { Speaker.play(creak) }
+}
+
+task keep_time {
+  run while @scene == :playing
+
+  var last_frame = await Window.next_frame()
+  loop {
+    frame = await Window.next_frame()
+    follow_clock((frame.round() - last_frame.round()).to_int_clamped())
+    last_frame = frame
+    move_on()
+  }
+}
+
+// An audio clock moves in jumps. The picture moves with the frames, and is steered toward it.
+fn follow_clock(elapsed: Int) {
+  reading = Speaker.clock()
+  drift = reading.heard - (@now + elapsed)
+  @now = if drift.abs() > 60 { reading.heard } else { @now + elapsed + drift / 6 }
+  @lag = reading.soonest - reading.heard
+}
+
+fn move_on() {
+  if @reach >= @piece.end { let_go(Speaker.clock().soonest) }
+  if @now >= @piece.end + applause_ms { @scene = :waiting }
+}

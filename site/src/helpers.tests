@@ -1,0 +1,40 @@
+// What the page tests share. Their speaker's clock moves only when a test moves it.
+import test_tabs { BrowserTab, open_tab, wait }
+import ./rules/listening { Noise }
+import ./sound/speaker { Cue, Reading, Speaker }
+
+with Speaker = FakeSpeaker {}
+
+pub shared data FakeSpeaker {
+  has_sound: Bool = true,
+  lag: Int = 0,
+  heard: Int = 0,
+  is_paused: Bool = false,
+  cues: List<Cue> = [],
+  noises: List<Noise> = [],
+}
+
+pub FakeSpeaker is Speaker {
+  fn begin(edit self, cues: [Cue]) -> Bool {
+    self = FakeSpeaker { has_sound: @has_sound, lag: @lag, heard: -600, cues }
+    @has_sound
+  }
+
+  fn clock(self) -> Reading { Reading { heard: @heard, soonest: @heard + @lag } }
+  fn play(edit self, noise: Noise) { @noises.push(noise) }
+  fn cut_short(edit self, end: Int) { @noises[@noises.size - 1].end = end }
+  fn set_paused(edit self, is_paused: Bool) { @is_paused = is_paused }
+  fn silence(edit self) { @cues.clear() }
+}
+
+// Moves the music on, and lets the page draw it.
+pub fn play_to(time: Int) {
+  Speaker.heard = time
+  wait(50ms)
+}
+
+pub fn begin_first_recital() -> BrowserTab {
+  tab = open_tab("/")
+  tab.click("Begin")
+  tab
+}

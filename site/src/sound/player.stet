@@ -1,0 +1,92 @@
+// Places sounds on an audio context's clock, to the sample.
+import browser
+import ../rules/listening { Noise }
+import ./noises
+import ./signal { sample_rate }
+import ./speaker { Cue }
+import ./voices
+
+const rustle_loop_ms = 1900
+const echo_share = 0.3
+
+pub type Player {
+  context: BaseAudioContext,
+  // Where time 0 falls on the context's clock, in seconds.
+  origin: F64,
+  input: GainNode,
+  output: GainNode,
+  // A long rustle would take too long to make when it's wanted, so this one is looped.
+  rustle: AudioBuffer,
+  sources: List<AudioBufferSourceNode> = [],
+}
+
+pub fn Player.new(context: BaseAudioContext, origin: F64) -> Player {
+  input = GainNode(context)
+  output = GainNode(context)
+  input.connect(output)
+  output.connect(context.destination)
+  rustle = buffer_of([noises.paper(:rustle, rustle_loop_ms, 1)])
+  Player { context, origin, input, output, rustle }
+}
+
+fn buffer_of(channels: [List<F64>], rate: F64 = sample_rate) -> AudioBuffer {
+  buffer =
+    AudioBuffer(length: channels[0].size, number_of_channels: channels.size, sample_rate: rate)
+  for number, samples in channels { buffer.copy_to_channel(samples.map(it => F32(it)), number) }
+
+  buffer
+}
+
+pub fn Player.add_echo(self) {
+  // A convolver takes only the context's own rate, and an echo sounds much the same at any.
+  echo = buffer_of([noises.echo(3), noises.echo(4)], rate: @context.sample_rate)
+  chapel = ConvolverNode(@context, buffer: echo)
+  share = GainNode(@context, gain: echo_share)
+  @input.connect(chapel)
+  chapel.connect(share)
+  share.connect(@output)
+}
+
+// Converts a time on the context's clock to the game's milliseconds.
+pub fn Player.time_at(self, seconds: F64) -> Int {
+  ((seconds - @origin) * 1000.0).round().to_int_clamped()
+}
+
+fn Player.seconds_at(self, time: Int) -> F64 { @origin + F64(time) / 1000.0 }
+
+pub fn Player.cue(edit self, cue: Cue) {
+  (start, samples) = match cue {
+    :bowed(note) => (note.start, voices.violin(note.pitch, note.end - note.start, note.loudness))
+    :hummed(tone, hummer) => (tone.start, voices.hum(tone.pitch, tone.end - tone.start, hummer))
+    :applause(from, to) => (from, noises.applause(to - from))
+  }
+
+  @start_at(start, AudioBufferSourceNode(@context, buffer: buffer_of([samples])))
+}
+
+pub fn Player.play(edit self, noise: Noise) {
+  buffer = match noise.kind {
+    :rustle => @rustle
+    else => buffer_of([noises.paper(noise.kind, noise.end - noise.start, noise.start)])
+  }
+
+  @start_at(noise.start, AudioBufferSourceNode(@context, buffer: buffer, loop_value: true))
+  @end_latest(noise.end)
+}
+
+fn Player.start_at(edit self, time: Int, source: AudioBufferSourceNode) {
+  source.connect(@input)
+  source.start(@seconds_at(time))
+  @sources.push(source)
+}
+
+pub fn Player.end_latest(self, time: Int) {
+  if @sources.last() is some(source) { source.stop(@seconds_at(time)) }
+}
+
+// A quick fade keeps the sound from ending with a click.
+pub fn Player.stop(self) {
+  now = @context.current_time
+  @output.gain.set_target_at_time(0.0, now, 0.015)
+  for source in @sources { source.stop(now + 0.1) }
+}
