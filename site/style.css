@@ -18,3 +18,15 @@ main { position: fixed; inset: 0; overflow: hidden; background: var(--night); co
 
 /* Each layer is painted by itself, so that the moving glass doesn't repaint the walls. */
 .layer { position: absolute; inset: 0; width: 100%; height: 100%; will-change: transform }
+
+#chapel {
+  cursor: pointer;
+  touch-action: none;
+  user-select: none;
+  -webkit-user-select: none;
+  -webkit-tap-highlight-color: transparent;
+}
+
+@media (prefers-reduced-motion: reduce) {
+  * { animation: none !important }
+}

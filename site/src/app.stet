@@ -2,8 +2,7 @@ import site
 import ./evening
 import ./sound/speaker { Speaker }
 import ./sound/web_speaker { WebSpeaker }
-import ./views/glass { EastWindow }
-import ./views/stage { Layer }
+import ./views/recital { RecitalScene }
 
 const config = site.Config { base: "./" }
 
@@ -17,16 +16,7 @@ fn hear_key(event: KeyEvent) {
 
 view Page() {
   <main class="dark" on.keydown={hear_key(event)} on.keyup={evening.lift(:key(event.code))}>
-    <Layer
-      role="img"
-      aria-label="The chapel"
-      on.pointerdown={if event.button == 0 { evening.press(:pointer(event.id)) }}
-      on.pointermove={}
-      on.pointerup={evening.lift(:pointer(event.id))}
-      on.pointercancel={evening.lift(:pointer(event.id))}
-    >
-      <EastWindow></EastWindow>
-    </Layer>
+    <RecitalScene/>
     if evening.scene == :waiting {
       <button class="primary" style.position="relative" autofocus on.click={evening.begin()}>
         "Begin"

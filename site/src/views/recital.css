@@ -1,0 +1,1 @@
+.spill { transition: stop-color 0.4s, stop-opacity 0.4s }
