@@ -11,6 +11,9 @@
   --gold: #f6cf7a;
   --cream: #f6ecd6;
   --faded: #bfb3c4;
+
+  /* The size on the screen of one unit of the pictures. */
+  --unit: min(100dvh / 900, 100vw / 440);
   background: var(--night);
 }
 

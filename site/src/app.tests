@@ -1,5 +1,5 @@
 import test_tabs { css }
-import ./helpers { FakeSpeaker, begin_first_recital, play_to }
+import ./helpers { FakeSpeaker, begin_first_recital, hold, play_to }
 import ./rules/listening { Noise }
 
 with test_tabs, Speaker = FakeSpeaker {}
@@ -24,4 +24,58 @@ test "a noise in a silence turns heads for a while, and more of them the second 
   tab.press("space")
   play_to(2700)
   expect tab.count(css(".listener.turned")) == 22
+}
+
+test "the page says what the wrapper needs next, and shows how far a peel has got" {
+  tab = begin_first_recital()
+  expect tab.texts(css(".next-move li")) == ["tap", "tap", "hold", "tap"]
+  expect tab.is_visible("Tap to twist, under the broadest panes")
+  hold(tab, 4500, 4550)
+  play_to(7000)
+  tab.key_down("space")
+  play_to(7500)
+  expect tab.is_visible("Let go")
+  tab.key_up("space")
+  expect tab.is_visible("Hold to peel, under any broad pane")
+
+  // Finding the edge takes 150 ms, which leaves 900 of the 4500 that the peel needs.
+  hold(tab, 10_500, 11_550)
+  expect (tab.attribute(css("li.peel"), "style") else "").contains("20%")
+  hold(tab, 18_000, 22_000)
+  expect tab.count(css(".gran.chewing")) == 0
+  hold(tab, 33_000, 33_050)
+  expect tab.count(css(".gran.interrupted")) == 1
+  play_to(35_000)
+  expect tab.is_visible("She has it. Now just listen.") and tab.count(css(".gran.chewing")) == 1
+}
+
+test "a louder note has a broader pane, and a longer one has a taller pane" {
+  tab = begin_first_recital()
+  play_to(1000)
+  expect tab.count(css(".pane")) == 3
+  for (width, height) in [(60, 116.25), (60, 38.75), (300, 155.0)] {
+    expect tab.count(css(".lead[width='{width}'][height='{height}']")) == 1
+  }
+}
+
+test "with a slow speaker, a tap is marked and judged where it sounds" {
+  Speaker.lag = 200
+  tab = begin_first_recital()
+
+  // The strong note is heard until 5480, so this crackle would have fitted with no lag.
+  play_to(5300)
+  expect tab.attribute(css(".aim.crackle"), "transform") == "translate(0 422.5)"
+  tab.press("space")
+  play_to(5700)
+  expect Speaker.noises == [Noise { kind: :crackle, start: 5500, end: 5680 }]
+  expect tab.count(css(".scratch.noticed")) == 1 and tab.count(css(".listener.turned")) > 0
+}
+
+test "a note that was spent the first time round comes back with a heart" {
+  tab = begin_first_recital()
+  is_spent = each(true, false)
+  if is_spent { hold(tab, 7000, 7050) }
+  play_to(26_800)
+  expect tab.count(css(".heart")) == tab.count(css(".lit .heart"))
+  expect (tab.count(css(".heart")) == 1) == is_spent
 }

@@ -24,6 +24,7 @@ pub live recital = recitals[@number]
 pub live piece = @recital.piece
 pub live reach = @now + @lag
 pub live noises = @hand.noises(@reach)
+pub live is_eaten = @hand.is_open() and @hand.grip == :loose
 
 fn fresh_hand(index: Int) -> Unwrapping {
   Unwrapping(recitals[index].wrapper, recitals[index].piece.beat)

@@ -38,3 +38,10 @@ pub fn begin_first_recital() -> BrowserTab {
   tab.click("Begin")
   tab
 }
+
+pub fn hold(tab: BrowserTab, from: Int, to: Int) {
+  play_to(from)
+  tab.key_down("space")
+  play_to(to)
+  tab.key_up("space")
+}

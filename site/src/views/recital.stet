@@ -5,7 +5,9 @@ import ./chapel { Chapel }
 import ./congregation { Congregation, Violinist }
 import ./family { InThePew, Mood }
 import ./glass { EastWindow }
+import ./marks { NoiseMarks }
 import ./stage { Layer, hue_of }
+import ./toffee { NextMove, Toffee }
 
 const glare_ms = 2000
 
@@ -15,7 +17,7 @@ live is_glaring = @noticed.any(time => evening.now < time + glare_ms)
 
 fn grans_mood() -> Mood {
   if @sounding is some(note) and not is_clean(note, evening.noises) { return :interrupted }
-  if evening.hand.is_open() { :chewing } else { :listening }
+  if evening.is_eaten { :chewing } else { :listening }
 }
 
 // The bow goes down on one note and up on the next, and waits where it is through a rest.
@@ -40,7 +42,7 @@ pub view RecitalScene() {
     on.contextmenu.prevent={}
   >
     <ColoredLight/>
-    <EastWindow></EastWindow>
+    <EastWindow><NoiseMarks/></EastWindow>
     <Violinist stroke={bow_stroke()} is_playing={@sounding is not none}/>
     <Congregation upset={if @is_glaring { @noticed.size } else { 0 }}/>
     <InThePew
@@ -49,7 +51,9 @@ pub view RecitalScene() {
       mood={grans_mood()}
       is_blushing={@is_glaring}
     />
+    <g transform="translate(0 750)"><Toffee/></g>
   </Layer>
+  <NextMove/>
 }
 
 // The pane that's sounding throws its color on the walls.
