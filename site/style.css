@@ -33,3 +33,5 @@ main { position: fixed; inset: 0; overflow: hidden; background: var(--night); co
 @media (prefers-reduced-motion: reduce) {
   * { animation: none !important }
 }
+
+.choices { display: flex; flex-wrap: wrap; justify-content: center; gap: 0.5rem }

@@ -3,6 +3,7 @@ import ./evening
 import ./sound/speaker { Speaker }
 import ./sound/web_speaker { WebSpeaker }
 import ./views/recital { RecitalScene }
+import ./views/walk { WalkScene }
 
 const config = site.Config { base: "./" }
 
@@ -16,7 +17,7 @@ fn hear_key(event: KeyEvent) {
 
 view Page() {
   <main class="dark" on.keydown={hear_key(event)} on.keyup={evening.lift(:key(event.code))}>
-    <RecitalScene/>
+    if evening.scene == :walking { <WalkScene/> } else { <RecitalScene/> }
     if evening.scene == :waiting {
       <button class="primary" style.position="relative" autofocus on.click={evening.begin()}>
         "Begin"

@@ -1,11 +1,13 @@
 // The recital that's under way: its clock, and the toffee in your hand.
+import ./rules/outcome { judge }
 import ./rules/programme { recitals }
 import ./rules/unwrapping { Unwrapping }
 import ./sound/speaker { Cue, Speaker }
+import ./sound/voices { Hummer }
 
 const applause_ms = 2800
 
-pub type Scene = waiting | playing
+pub type Scene = waiting | playing | walking
 
 // What's pressing on the wrapper. Only the same key or finger can let go of it.
 pub type Holder = key(code: Text) | pointer(id: Int)
@@ -25,6 +27,7 @@ pub live piece = @recital.piece
 pub live reach = @now + @lag
 pub live noises = @hand.noises(@reach)
 pub live is_eaten = @hand.is_open() and @hand.grip == :loose
+pub live outcome = judge(@piece, @hand)
 
 fn fresh_hand(index: Int) -> Unwrapping {
   Unwrapping(recitals[index].wrapper, recitals[index].piece.beat)
@@ -35,6 +38,11 @@ pub fn begin() {
   @hand = fresh_hand(@number)
   @holder = none
   enter(:playing, @piece.notes.map(note => Cue.bowed(note)) + [clapping])
+}
+
+pub fn hum() {
+  hummer: Hummer = if @recital.is_alone { :you } else { :gran }
+  enter(:walking, @outcome.hummed.map(tone => Cue.hummed(tone, hummer)))
 }
 
 fn enter(next: Scene, cues: [Cue]) {
@@ -66,14 +74,14 @@ fn let_go(time: Int) {
 }
 
 task keep_time {
-  run while @scene == :playing
+  run while @scene is :playing | :walking
 
   var last_frame = await Window.next_frame()
   loop {
     frame = await Window.next_frame()
     follow_clock((frame.round() - last_frame.round()).to_int_clamped())
     last_frame = frame
-    move_on()
+    if @scene == :playing { move_on() }
   }
 }
 
@@ -87,5 +95,5 @@ fn follow_clock(elapsed: Int) {
 
 fn move_on() {
   if @reach >= @piece.end { let_go(Speaker.clock().soonest) }
-  if @now >= @piece.end + applause_ms { @scene = :waiting }
+  if @now >= @piece.end + applause_ms { hum() }
 }

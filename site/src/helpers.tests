@@ -45,3 +45,16 @@ pub fn hold(tab: BrowserTab, from: Int, to: Int) {
   play_to(to)
   tab.key_up("space")
 }
+
+// Every recital and its applause are over within a minute.
+pub fn play_to_the_end() { play_to(60_000) }
+
+// A perfect way through the first recital, worked out by hand from its score.
+pub const first_recital_holds = [
+  (4500, 4550),
+  (7000, 7050),
+  (10_500, 12_200),
+  (18_000, 20_300),
+  (27_900, 29_500),
+  (33_000, 33_050),
+]

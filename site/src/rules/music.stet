@@ -34,8 +34,6 @@ pub fn Piece.note_at(self, time: Int) -> Note? {
   @notes.first_where(note => note.is_bowed_at(time))
 }
 
-pub fn Piece.tune_length(self) -> Int { @tune.last()?.end else 0 }
-
 // The round that's being played, counting from 1. The hush before the first round belongs to it.
 pub fn Piece.round_at(self, time: Int) -> Int {
   max(1, @rounds.count(round => round.start <= time))

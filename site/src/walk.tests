@@ -1,0 +1,54 @@
+import test_tabs { css }
+import ./helpers {
+  FakeSpeaker, begin_first_recital, first_recital_holds, hold, play_to, play_to_the_end,
+}
+import ./rules/pieces { largo }
+import ./sound/speaker { Cue, Speaker }
+
+with test_tabs, Speaker = FakeSpeaker {}
+
+test "after a perfect recital she hums the whole tune" {
+  tab = begin_first_recital()
+  expect Speaker.cues[..44] == largo.notes.map(note => Cue.bowed(note))
+  for (from, to) in first_recital_holds { hold(tab, from, to) }
+
+  play_to_the_end()
+  expect tab.texts(css(".verdict .met"))
+    == ["Toffee unwrapped", "Nobody turned round", "She hums 22 of 22 notes"]
+  expect tab.has_text(css(".remark"), "You can come again next year")
+  expect tab.count(css(".petal.kept")) == 22 and tab.count(css(".hub.kept")) == 1
+  expect Speaker.cues == largo.tune.map(tone => Cue.hummed(tone, :gran))
+}
+
+test "a note that's covered both times is a gap in the humming, and a clear pane" {
+  tab = begin_first_recital()
+
+  // These fall on the tune's sixth note, which she would hum from 3720 to 4960.
+  hold(tab, 7000, 7050)
+  hold(tab, 26_800, 26_850)
+  play_to_the_end()
+  expect tab.texts(css(".verdict li"))
+    == ["Toffee still wrapped", "Nobody turned round", "She hums 21 of 22 notes"]
+  expect tab.texts(css(".verdict .met")) == ["Nobody turned round"]
+  expect tab.count(css(".petal.clear")) == 1 and tab.count(css(".hub.kept")) == 0
+
+  if each(false, true) { tab.click("Hum it again") }
+  expect Speaker.cues == (largo.tune[..5] + largo.tune[6..]).map(tone => Cue.hummed(tone, :gran))
+  play_to(4000)
+  expect tab.count(css(".petal.clear.lit")) == 1 and tab.count(css(".hum.sounding")) == 0
+  play_to(5200)
+  expect tab.count(css(".petal.kept.lit")) == 1 and tab.count(css(".hum.sounding")) == 1
+}
+
+test "trying again starts with a fresh toffee and a clean record" {
+  tab = begin_first_recital()
+  hold(tab, 500, 550)
+  hold(tab, 1500, 1550)
+  play_to_the_end()
+  expect tab.is_visible("Heads turned 2 times")
+  tab.click("Try again")
+  expect tab.is_visible("Tap to twist, under the broadest panes")
+  hold(tab, 500, 550)
+  play_to_the_end()
+  expect tab.is_visible("Heads turned once")
+}
