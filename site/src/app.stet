@@ -4,6 +4,7 @@ import ./sound/speaker { Speaker }
 import ./sound/web_speaker { WebSpeaker }
 import ./views/recital { RecitalScene }
 import ./views/walk { WalkScene }
+import ./views/years { YearsScene }
 
 const config = site.Config { base: "./" }
 
@@ -17,8 +18,12 @@ fn hear_key(event: KeyEvent) {
 
 view Page() {
   <main class="dark" on.keydown={hear_key(event)} on.keyup={evening.lift(:key(event.code))}>
-    if evening.scene == :walking { <WalkScene/> } else { <RecitalScene/> }
-    if evening.scene == :waiting {
+    match evening.scene {
+      :years => <YearsScene/>
+      :seated | :playing => <RecitalScene/>
+      :walking => <WalkScene/>
+    }
+    if evening.scene == :seated {
       <button class="primary" style.position="relative" autofocus on.click={evening.begin()}>
         "Begin"
       </button>

@@ -1,18 +1,20 @@
 // The recital that's under way: its clock, and the toffee in your hand.
+import storage
+import ./rules/album { Album, Memory }
 import ./rules/outcome { judge }
-import ./rules/programme { recitals }
+import ./rules/programme { Recital, recitals }
 import ./rules/unwrapping { Unwrapping }
 import ./sound/speaker { Cue, Speaker }
 import ./sound/voices { Hummer }
 
 const applause_ms = 2800
 
-pub type Scene = waiting | playing | walking
+pub type Scene = years | seated | playing | walking
 
 // What's pressing on the wrapper. Only the same key or finger can let go of it.
 pub type Holder = key(code: Text) | pointer(id: Int)
 
-pub var scene = Scene.waiting
+pub var scene = Scene.years
 pub var number = 0
 pub var hand = fresh_hand(0)
 pub var is_soundless = false
@@ -29,8 +31,25 @@ pub live noises = @hand.noises(@reach)
 pub live is_eaten = @hand.is_open() and @hand.grip == :loose
 pub live outcome = judge(@piece, @hand)
 
+live saved = storage.slot("toffee-album", Album {})
+
+pub fn memory_of(which: Recital) -> Memory? { @saved.value.by_year.get(which.year()) }
+
 fn fresh_hand(index: Int) -> Unwrapping {
   Unwrapping(recitals[index].wrapper, recitals[index].piece.beat)
+}
+
+pub fn show_years() {
+  Speaker.silence()
+  @scene = :years
+}
+
+pub fn take_seat(index: Int) {
+  Speaker.silence()
+  @scene = :seated
+  @number = index
+  @hand = fresh_hand(index)
+  @now = 0
 }
 
 pub fn begin() {
@@ -95,5 +114,11 @@ fn follow_clock(elapsed: Int) {
 
 fn move_on() {
   if @reach >= @piece.end { let_go(Speaker.clock().soonest) }
-  if @now >= @piece.end + applause_ms { hum() }
+  if @now >= @piece.end + applause_ms { walk_home() }
+}
+
+fn walk_home() {
+  (year, memory) = (@recital.year(), Memory.of(@outcome))
+  @saved.change(it => it.remember(year, memory))
+  hum()
 }

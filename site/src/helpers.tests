@@ -35,6 +35,7 @@ pub fn play_to(time: Int) {
 
 pub fn begin_first_recital() -> BrowserTab {
   tab = open_tab("/")
+  tab.click("Take your seat")
   tab.click("Begin")
   tab
 }

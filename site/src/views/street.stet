@@ -2,7 +2,8 @@
 import ./family { Gran, You, growth, stoop }
 import ./stage { Layer }
 
-pub view Street() {
+// The children are a rose window, which hangs in the sky with its middle at `window_y`.
+pub view Street(window_y: Int, children: view()) {
   <Layer aria-hidden="true">
     <linearGradient id="sky" gradientUnits="userSpaceOnUse" x2="0" y2="600">
       <stop offset="0" stop-color="#080a1e"/>
@@ -17,16 +18,16 @@ pub view Street() {
     for star in 0..150 {
       <circle
         class="star"
-        cx={star * star * 37 % 2411 - 1200}
+        // The middle of the sky is left empty, for the title.
+        cx={(300 + star * star * 37 % 911) * (star % 2 * 2 - 1)}
         cy={star * 197 % 431}
         r={0.7 + 0.4 * F64(star % 3)}
       />
     }
-    <circle fill="url(#halo)" cy="225" r="340"/>
-    <path
-      class="hills"
-      d="M -2000 470 q 350 -90 700 0 t 700 -10 t 700 30 t 700 -40 t 1200 0 V 620 H -2000 Z"
-    />
+    <g transform="translate(0 {window_y}) scale(1.8)">
+      <circle fill="url(#halo)" r="190"/>children()
+    </g>
+    <path class="hills" d="M -2000 480 Q -700 320 -60 560 H 60 Q 600 360 2000 460 V 620 H -2000 Z"/>
   </Layer>
   <Layer aria-hidden="true">
     <g class="terrace">

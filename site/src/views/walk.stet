@@ -10,14 +10,13 @@ pub view WalkScene() {
   live kept = evening.outcome.hummed.map(tone => tone.place)
   live lit = @tune.first_where(tone => tone.start <= evening.now < tone.end)?.place
 
-  <Street/>
+  <Street window_y={225}>
+    <Rose tune={@tune} kept={@kept} has_toffee={evening.outcome.is_unwrapped} lit={@lit}/>
+  </Street>
   <Layer
     role="img"
     aria-label="The walk home, under a window with {evening.outcome.notes_lost.with_noun("clear pane", "clear panes")}"
   >
-    <g transform="translate(0 225) scale(1.8)">
-      <Rose tune={@tune} kept={@kept} has_toffee={evening.outcome.is_unwrapped} lit={@lit}/>
-    </g>
     <Walkers
       age={evening.recital.age}
       is_alone={evening.recital.is_alone}
@@ -52,6 +51,14 @@ view Verdict() {
     <div class="choices">
       <button on.click={evening.hum()}>"Hum it again"</button>
       <button on.click={evening.begin()}>"Try again"</button>
+      if evening.recital.is_alone {
+        <button class="primary" on.click={evening.show_years()}>"Go home"</button>
+      } else {
+        <button on.click={evening.show_years()}>"All years"</button>
+        <button class="primary" on.click={evening.take_seat(evening.number + 1)}>
+          "The years pass"
+        </button>
+      }
     </div>
   </section>
 }

@@ -1,0 +1,32 @@
+// The best evening that you've had in each year.
+import json { Json }
+import ./outcome { Outcome }
+
+// `kept` lists the places in the tune that were hummed.
+pub data Memory is Json { is_unwrapped: Bool, is_unnoticed: Bool, kept: List<Int> }
+
+pub data Album is Json { by_year: Map<Int, Memory> = Map() }
+
+pub fn Memory.of(outcome: Outcome) -> Memory {
+  Memory {
+    is_unwrapped: outcome.is_unwrapped,
+    is_unnoticed: outcome.times_noticed == 0,
+    kept: outcome.hummed.map(tone => tone.place),
+  }
+}
+
+// The toffee comes first, since sitting still is all that the other two aims take.
+fn Memory.merit(self) -> (Bool, Int, Bool) { (@is_unwrapped, @kept.size, @is_unnoticed) }
+
+pub fn Album.remember(edit self, year: Int, memory: Memory) {
+  claim @by_year.has(year)
+
+  // Trying again can't cost you a toffee, nor any notes once you have the toffee.
+  claim every other, before in old @by_year {
+    @by_year.get(other) is some(after)
+      and (not before.is_unwrapped or (after.is_unwrapped and after.kept.size >= before.kept.size))
+  }
+
+  if @by_year.get(year) is some(best) and best.merit() > memory.merit() { return }
+  @by_year[year] = memory
+}

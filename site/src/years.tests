@@ -1,0 +1,70 @@
+import test_tabs { css, open_tab }
+import ./helpers { FakeSpeaker, begin_first_recital, first_recital_holds, hold, play_to_the_end }
+import ./rules/programme { recitals }
+import ./rules/rehearsal { perfect_plan }
+import ./sound/speaker { Cue, Speaker }
+
+with test_tabs, Speaker = FakeSpeaker {}
+
+test "a year opens once you've been to the one before, and is there after a reload" {
+  tab = begin_first_recital()
+  tab.reload()
+  expect tab.texts(css("nav button:not([disabled])")) == ["1968 aged 7"]
+  tab.click("Take your seat")
+  tab.click("Begin")
+  play_to_the_end()
+  tab.reload()
+  expect tab.texts(css("nav button:not([disabled])")) == ["1968 no toffee", "1972 aged 11"]
+}
+
+test "a year keeps its best window" {
+  tab = open_tab("/")
+  with_a_gap = [(4500, 4550), (7000, 7050), (18_000, 22_700), (26_800, 26_850)]
+  noticed = [(500, 550)] + first_recital_holds[1..]
+  for (holds, caption, petals) in [
+    (with_a_gap[..], "1968 1 gap", 21),
+    (noticed[..], "1968 heads turned", 22),
+    (first_recital_holds[..], "1968 perfect", 22),
+    (with_a_gap[..], "1968 perfect", 22),
+  ] {
+    tab.click(css("nav button:first-child"))
+    tab.click("Begin")
+    for (from, to) in holds { hold(tab, from, to) }
+
+    play_to_the_end()
+    tab.click("All years")
+    expect Speaker.cues.is_empty()
+    expect tab.texts(css("nav button:first-child")) == [caption]
+    expect tab.count(css("nav .petal.kept")) == petals
+  }
+}
+
+test "a whole lifetime can be played perfectly, and the last humming is yours" {
+  set_time_limit(120s)
+  tab = open_tab("/")
+  tab.click("Take your seat")
+  for recital in recitals {
+    tab.click("Begin")
+    for move in perfect_plan(recital.piece, recital.wrapper) else panic("there's no plan") {
+      hold(tab, move.from, move.to)
+    }
+
+    play_to_the_end()
+    expect tab.count(css(".verdict .met")) == 3
+    expect tab.count(css(".gran")) == (if recital.age == 45 { 0 } else { 1 })
+    if recital.age < 45 { tab.click("The years pass") }
+  }
+
+  expect tab.is_visible("You hum 22 of 22 notes")
+  expect Speaker.cues == recitals[6].piece.tune.map(tone => Cue.hummed(tone, :you))
+  tab.click("Go home")
+  expect tab.count(css("nav button"), showing: "perfect") == 7
+  expect tab.has_text(css("header"), "Thirty-nine winters")
+}
+
+test "a damaged album is treated as an empty one" {
+  tab = open_tab("/")
+  tab.store(:local, "toffee-album", "[not an album")
+  tab.reload()
+  expect tab.texts(css("nav button:not([disabled])")) == ["1968 aged 7"]
+}
