@@ -2,6 +2,7 @@ import site
 import ./evening
 import ./sound/speaker { Speaker }
 import ./sound/web_speaker { WebSpeaker }
+import ./views/programme_card { ProgrammeCard }
 import ./views/recital { RecitalScene }
 import ./views/walk { WalkScene }
 import ./views/years { YearsScene }
@@ -23,10 +24,6 @@ view Page() {
       :seated | :playing => <RecitalScene/>
       :walking => <WalkScene/>
     }
-    if evening.scene == :seated {
-      <button class="primary" style.position="relative" autofocus on.click={evening.begin()}>
-        "Begin"
-      </button>
-    }
+    if evening.scene == :seated { <ProgrammeCard/> }
   </main>
 }

@@ -1,4 +1,4 @@
-import test_tabs { css }
+import test_tabs { css, open_tab }
 import ./helpers { FakeSpeaker, begin_first_recital, hold, play_to }
 import ./rules/listening { Noise }
 
@@ -78,4 +78,35 @@ test "a note that was spent the first time round comes back with a heart" {
   play_to(26_800)
   expect tab.count(css(".heart")) == tab.count(css(".lit .heart"))
   expect (tab.count(css(".heart")) == 1) == is_spent
+}
+
+test "the programme shows the solo and the wrapper, and Escape puts it away" {
+  tab = open_tab("/")
+  tab.click("Take your seat")
+  expect tab.is_visible("Winter recital, 1968 · you are 7")
+  expect tab.texts(css("p.sweet"))
+    == ["Butter toffee in waxed paper: twist, twist, peel for 4.5 s, twist."]
+  for (row, strong, firm, soft) in [(1, 3, 5, 14), (2, 6, 6, 10)] {
+    expect tab.count(css(".score g:nth-child({row}) [height='22']")) == strong
+    expect tab.count(css(".score g:nth-child({row}) [height='13']")) == firm
+    expect tab.count(css(".score g:nth-child({row}) [height='4']")) == soft
+  }
+
+  tab.press("escape")
+  expect tab.is_visible("Take your seat")
+}
+
+test "the space bar begins the recital, and a second press straight after makes no noise" {
+  tab = open_tab("/")
+  tab.press("space")
+  tab.press("space")
+  expect Speaker.cues.size == 45
+  tab.press("space")
+  expect Speaker.noises.is_empty()
+}
+
+test "a browser with no sound is told so" {
+  Speaker.has_sound = false
+  tab = begin_first_recital()
+  expect tab.is_visible("This browser can’t make sound, so the recital can’t begin.")
 }

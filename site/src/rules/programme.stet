@@ -36,7 +36,7 @@ pub const recitals: List<Recital> = [
     story: "Your feet don’t reach the floor. As the violinist lifts her bow, Gran presses a "
       + "toffee into your hand. “You do it,” she whispers. “I’ve got my gloves on.”",
     advice: "She misses any note that you cover. The tune comes round twice, so spend different "
-      + "notes each time.",
+      + "notes each time. A heart marks her last chance to hear one.",
     parting: "“Not a sound,” she says, with her cheek full. “You can come again next year.”",
   },
   Recital {
@@ -49,8 +49,7 @@ pub const recitals: List<Recital> = [
     wrapper: Wrapper { steps: [:twist, :twist, :twist, :peel(3000), :twist, :twist, :twist] },
     story: "The corner shop has gone over to cellophane. Gran has written to them about it, and "
       + "has bought half a pound.",
-    advice: "The same strokes will tempt you twice. A pane with a heart is her last chance to "
-      + "hear that note.",
+    advice: "The same strokes will tempt you twice. Let the hearts go by, and others will come.",
     parting: "“I used to sing you that,” she says. “You never took the slightest notice.”",
   },
   Recital {
