@@ -11,14 +11,27 @@ const config = site.Config { base: "./" }
 
 with Speaker = WebSpeaker {}
 
-fn hear_key(event: KeyEvent) {
-  if evening.scene != :playing or event.key != " " { return }
+fn hear_key_down(event: KeyEvent) {
+  if not evening.is_under_way { return }
+  match event.key {
+    " " => if not event.repeat { evening.press(:space_bar) }
+    "Escape" => if not event.repeat { evening.pause() }
+    else => return
+  }
+
   event.prevent_default()
-  if not event.repeat { evening.press(:key(event.code)) }
+}
+
+fn hear_key_up(event: KeyEvent) {
+  if not evening.is_under_way or event.key != " " { return }
+
+  // Some browsers would click the Pause button now, if it had the focus.
+  event.prevent_default()
+  evening.lift(:space_bar)
 }
 
 view Page() {
-  <main class="dark" on.keydown={hear_key(event)} on.keyup={evening.lift(:key(event.code))}>
+  <main class="dark" on.keydown={hear_key_down(event)} on.keyup={hear_key_up(event)}>
     match evening.scene {
       :years => <YearsScene/>
       :seated | :playing => <RecitalScene/>

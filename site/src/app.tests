@@ -110,3 +110,15 @@ test "a browser with no sound is told so" {
   tab = begin_first_recital()
   expect tab.is_visible("This browser can’t make sound, so the recital can’t begin.")
 }
+
+test "the signs count the rounds, and the notes that have been heard cleanly" {
+  tab = begin_first_recital()
+  hold(tab, 4500, 4550)
+  play_to(7000)
+  expect tab.is_visible("Round 1 of 2") and tab.is_visible("4 of 22 notes heard")
+  expect tab.count(css(".petal.kept")) == 4
+  play_to(25_000)
+  expect tab.is_visible("Round 2 of 2") and tab.is_visible("21 of 22 notes heard")
+  play_to(25_400)
+  expect tab.is_visible("22 of 22 notes heard")
+}

@@ -7,16 +7,19 @@ import ./rules/unwrapping { Unwrapping }
 import ./sound/speaker { Cue, Speaker }
 import ./sound/voices { Hummer }
 
-const applause_ms = 2800
+// The hush outlasts a beat, so even the last possible creak comes before the applause.
+const closing_hush_ms = 1200
+const applause_ms = 2600
 
 pub type Scene = years | seated | playing | walking
 
 // What's pressing on the wrapper. Only the same key or finger can let go of it.
-pub type Holder = key(code: Text) | pointer(id: Int)
+pub type Holder = space_bar | pointer(id: Int)
 
 pub var scene = Scene.years
 pub var number = 0
 pub var hand = fresh_hand(0)
+pub var is_paused = false
 pub var is_soundless = false
 var holder: Holder? = none
 
@@ -24,12 +27,14 @@ var holder: Holder? = none
 pub var now = 0
 var lag = 0
 
+pub live is_under_way = @scene == :playing and not @is_paused
 pub live recital = recitals[@number]
 pub live piece = @recital.piece
 pub live reach = @now + @lag
 pub live noises = @hand.noises(@reach)
 pub live is_eaten = @hand.is_open() and @hand.grip == :loose
 pub live outcome = judge(@piece, @hand)
+live hush_end = @piece.end + closing_hush_ms
 
 live saved = storage.slot("toffee-album", Album {})
 
@@ -53,7 +58,8 @@ pub fn take_seat(index: Int) {
 }
 
 pub fn begin() {
-  clapping = Cue.applause(@piece.end, @piece.end + applause_ms)
+  clapping = Cue.applause(@hush_end, @hush_end + applause_ms)
+  @is_paused = false
   @hand = fresh_hand(@number)
   @holder = none
   enter(:playing, @piece.notes.map(note => Cue.bowed(note)) + [clapping])
@@ -72,7 +78,7 @@ fn enter(next: Scene, cues: [Cue]) {
 }
 
 pub fn press(take by: Holder) {
-  if @scene != :playing or @holder is not none { return }
+  if not @is_under_way or @holder is not none { return }
   time = Speaker.clock().soonest
 
   // The clock starts below 0, so the second half of a double click on Begin makes no noise.
@@ -92,6 +98,29 @@ fn let_go(time: Int) {
   if release.creak is some(creak) { Speaker.play(creak) }
 }
 
+pub fn pause() {
+  if not @is_under_way { return }
+  let_go(Speaker.clock().soonest)
+  @is_paused = true
+  Speaker.set_paused(true)
+}
+
+pub fn resume() {
+  @is_paused = false
+  Speaker.set_paused(false)
+}
+
+// A key that's let go in another window is never reported, and a hidden tab gets no frames.
+task pause_when_away {
+  run while @is_under_way
+
+  await Window.wait_for(["blur", "visibilitychange"])
+
+  // A page that's being closed gets those events too, but doesn't live to the end of this wait.
+  await sleep(1ms)
+  pause()
+}
+
 task keep_time {
   run while @scene is :playing | :walking
 
@@ -100,7 +129,7 @@ task keep_time {
     frame = await Window.next_frame()
     follow_clock((frame.round() - last_frame.round()).to_int_clamped())
     last_frame = frame
-    if @scene == :playing { move_on() }
+    if @is_under_way { move_on() }
   }
 }
 
@@ -114,7 +143,7 @@ fn follow_clock(elapsed: Int) {
 
 fn move_on() {
   if @reach >= @piece.end { let_go(Speaker.clock().soonest) }
-  if @now >= @piece.end + applause_ms { walk_home() }
+  if @now >= @hush_end + applause_ms { walk_home() }
 }
 
 fn walk_home() {

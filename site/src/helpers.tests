@@ -59,3 +59,15 @@ pub const first_recital_holds = [
   (27_900, 29_500),
   (33_000, 33_050),
 ]
+
+// This is the Canon, whose notes are a beat of 850 ms each.
+pub fn begin_stiff_recital() -> BrowserTab {
+  tab = begin_first_recital()
+  for _ in 0..3 {
+    play_to_the_end()
+    tab.click("The years pass")
+    tab.click("Begin")
+  }
+
+  tab
+}

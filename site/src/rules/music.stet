@@ -19,14 +19,7 @@ pub data Note { place: Int, pitch: Int, key start: Int, end: Int, loudness: Loud
 // One time through a phrase.
 pub data Round { key start: Int, end: Int }
 
-pub data Piece {
-  beat: Int,
-  tune: List<Tone>,
-  notes: List<Note>,
-  rounds: List<Round>,
-  // When the hush after the last note is over.
-  end: Int,
-}
+pub data Piece { beat: Int, tune: List<Tone>, notes: List<Note>, rounds: List<Round>, end: Int }
 
 pub fn Note.is_bowed_at(self, time: Int) -> Bool { @start <= time < @end }
 

@@ -7,7 +7,6 @@ import ./music { Loudness, Note, Piece, Round, Tone }
 
 // The first pane takes this long to come down the window.
 const opening_hush_ms = 3000
-const closing_hush_ms = 1200
 
 pub type Misprint = pitch(Text) | length(Text) | bowing(Text)
 
@@ -34,7 +33,7 @@ pub fn compose(beat: Int, phrases: [Str], playings: [Playing]) -> Piece {
     start = end
   }
 
-  Piece { beat, tune, notes, rounds, end: start + closing_hush_ms }
+  Piece { beat, tune, notes, rounds, end: start }
 }
 
 fn read_phrase(text: Str, beat: Int, first_place: Int, start: Int) -> Phrase {

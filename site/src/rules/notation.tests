@@ -20,7 +20,7 @@ test "a repeated phrase keeps its places in the tune, and takes a new bowing" {
     Note { place: 0, pitch: 69, start: 5400, end: 6000, loudness: :firm },
     Note { place: 1, pitch: 71, start: 6000, end: 6300, loudness: :soft },
   ]
-  expect piece.end == 7800
+  expect piece.end == 6600
   expect [0, 4199, 4200, 5400, 9000].map(time => piece.round_at(time)) == [1, 1, 2, 3, 3]
   expect piece.note_at(3600)?.pitch == 71 and piece.note_at(3900) is none
 }

@@ -6,6 +6,7 @@ import ./congregation { Congregation, Violinist }
 import ./family { InThePew, Mood }
 import ./glass { EastWindow }
 import ./marks { NoiseMarks }
+import ./signs { Signs, TuneSoFar }
 import ./stage { Layer, hue_of }
 import ./toffee { NextMove, Toffee }
 
@@ -42,6 +43,7 @@ pub view RecitalScene() {
     on.contextmenu.prevent={}
   >
     <ColoredLight/>
+    <TuneSoFar/>
     <EastWindow><NoiseMarks/></EastWindow>
     <Violinist stroke={bow_stroke()} is_playing={@sounding is not none}/>
     <Congregation upset={if @is_glaring { @noticed.size } else { 0 }}/>
@@ -53,7 +55,10 @@ pub view RecitalScene() {
     />
     <g transform="translate(0 750)"><Toffee/></g>
   </Layer>
-  <NextMove/>
+  if evening.scene == :playing {
+    <NextMove/>
+    <Signs/>
+  }
 }
 
 // The pane that's sounding throws its color on the walls.

@@ -1,0 +1,100 @@
+import test_tabs { css }
+import ./helpers {
+  FakeSpeaker, begin_first_recital, begin_stiff_recital, hold, play_to, play_to_the_end,
+}
+import ./rules/listening { Noise }
+import ./sound/speaker { Speaker }
+
+with test_tabs, Speaker = FakeSpeaker {}
+
+fn ready_to_peel() -> test_tabs.BrowserTab {
+  tab = begin_first_recital()
+  hold(tab, 4500, 4550)
+  hold(tab, 7000, 7050)
+  play_to(10_500)
+  tab
+}
+
+fn rustle_until(end: Int) -> List<Noise> { [Noise { kind: :rustle, start: 10_500, end }] }
+
+test "the mouse peels too, and a key can't let go for it" {
+  tab = ready_to_peel()
+  tab.hover(css("#chapel"))
+  tab.pointer_down()
+  hold(tab, 10_800, 10_900)
+  play_to(11_500)
+  tab.pointer_up()
+  expect Speaker.noises[2..] == rustle_until(11_500)
+}
+
+test "a second finger changes nothing, and an interrupted touch lets go" {
+  tab = ready_to_peel()
+  tab.finger_down(css("#chapel"), 300.0, 300.0)
+  play_to(10_800)
+  tab.finger_down(css("#chapel"), 500.0, 300.0, finger: 2)
+  tab.finger_up(finger: 2)
+  play_to(11_000)
+  tab.cancel_touch()
+  expect Speaker.noises[2..] == rustle_until(11_000)
+}
+
+test "a key that repeats twists only once" {
+  tab = begin_first_recital()
+  play_to(4300)
+  tab.key_down("space")
+  play_to(5000)
+  tab.key_repeat("space")
+  expect Speaker.noises.size == 1
+}
+
+test "pausing or leaving the tab stops the sound and lets go of the wrapper" {
+  tab = ready_to_peel()
+  tab.key_down("space")
+  play_to(11_000)
+  match each("button", "escape", "leave") {
+    "button" => tab.click("Pause")
+    "escape" => tab.press("escape")
+    else => {
+      tab.hide()
+      test_tabs.wait(1s)
+      tab.show()
+    }
+  }
+
+  tab.key_up("space")
+  expect Speaker.is_paused and Speaker.noises[2..] == rustle_until(11_000)
+  tab.click("Carry on")
+  hold(tab, 11_200, 11_600)
+  expect not Speaker.is_paused and Speaker.noises.size == 4
+}
+
+test "starting again from a pause gives a fresh toffee" {
+  tab = ready_to_peel()
+  tab.click("Pause")
+  expect tab.is_visible("Carry on")
+  for button in each(["Start again"][..], ["Programme", "Begin"][..]) { tab.click(button) }
+
+  hold(tab, 4500, 4550)
+  expect not tab.is_visible("Carry on")
+  expect Speaker.noises == [Noise { kind: :crackle, start: 4500, end: 4680 }]
+}
+
+test "a stiff wrapper creaks where its ring was, which costs that note too" {
+  tab = begin_stiff_recital()
+  hold(tab, 3100, 3200)
+  expect tab.attribute(css(".aim.creak"), "transform") == "translate(0 343.75)"
+  expect Speaker.noises[1] == Noise { kind: :creak, start: 4050, end: 4210 }
+  expect tab.count(css(".pane.clear")) == 2
+}
+
+test "holding a stiff wrapper to the end doesn't escape its creak" {
+  tab = begin_stiff_recital()
+  play_to(3100)
+  tab.key_down("space")
+  play_to(51_500)
+  expect Speaker.noises[1] == Noise { kind: :creak, start: 52_350, end: 52_510 }
+  expect Speaker.cues.last() is some(:applause(start, _)) and start >= 52_510
+  play_to_the_end()
+  tab.key_up("space")
+  expect tab.is_visible("Heads turned once")
+}

@@ -1,0 +1,39 @@
+// What's shown around the edge of a recital: where it has got to, and how to pause it.
+import icons { Icon }
+import widgets/dialog
+import ../evening
+import ../rules/listening { is_heard }
+import ./rose { Rose }
+
+live heard = evening.piece.tune
+  .map(tone => tone.place)
+  .filter(place => is_heard(place, evening.piece.notes, evening.noises, evening.now))
+
+// A small window on the wall, which takes on color as the tune is heard.
+pub view TuneSoFar() {
+  <g transform="translate(392 250) scale(0.95)">
+    <Rose tune={evening.piece.tune} kept={@heard} has_toffee={evening.is_eaten}/>
+  </g>
+}
+
+pub view Signs() {
+  <header>
+    <p>
+      <b>"Round {evening.piece.round_at(evening.now)} of {evening.piece.rounds.size}"</b>
+      <span>"{@heard.size} of {evening.piece.tune.size} notes heard"</span>
+    </p>
+    <button class="ghost icon" aria-label="Pause" on.click={evening.pause()}>
+      <Icon name={icons.pause}/>
+    </button>
+  </header>
+  if evening.is_paused {
+    <dialog.Dialog class="printed light" aria-label="Paused" on.close={evening.resume()}>
+      <h2>"The bow waits"</h2>
+      <div class="choices">
+        <button on.click={evening.take_seat(evening.number)}>"Programme"</button>
+        <button on.click={evening.begin()}>"Start again"</button>
+        <button class="primary" autofocus on.click={evening.resume()}>"Carry on"</button>
+      </div>
+    </dialog.Dialog>
+  }
+}
