@@ -14,7 +14,7 @@ with Speaker = WebSpeaker {}
 fn hear_key_down(event: KeyEvent) {
   if not evening.is_under_way { return }
   match event.key {
-    " " => if not event.repeat { evening.press(:space_bar) }
+    " " if not evening.is_demonstration => if not event.repeat { evening.press(:space_bar) }
     "Escape" => if not event.repeat { evening.pause() }
     else => return
   }
@@ -23,7 +23,7 @@ fn hear_key_down(event: KeyEvent) {
 }
 
 fn hear_key_up(event: KeyEvent) {
-  if not evening.is_under_way or event.key != " " { return }
+  if not evening.is_under_way or evening.is_demonstration or event.key != " " { return }
 
   // Some browsers would click the Pause button now, if it had the focus.
   event.prevent_default()

@@ -3,6 +3,7 @@ import storage
 import ./rules/album { Album, Memory }
 import ./rules/outcome { judge }
 import ./rules/programme { Recital, recitals }
+import ./rules/rehearsal { Hold, perfect_plan }
 import ./rules/unwrapping { Unwrapping }
 import ./sound/speaker { Cue, Speaker }
 import ./sound/voices { Hummer }
@@ -10,6 +11,9 @@ import ./sound/voices { Hummer }
 // The hush outlasts a beat, so even the last possible creak comes before the applause.
 const closing_hush_ms = 1200
 const applause_ms = 2600
+
+// A demonstration's moves are sent to the speaker this early, so a slow frame can't delay them.
+const demonstration_lead_ms = 60
 
 pub type Scene = years | seated | playing | walking
 
@@ -22,6 +26,10 @@ pub var hand = fresh_hand(0)
 pub var is_paused = false
 pub var is_soundless = false
 var holder: Holder? = none
+
+// In a demonstration the page plays the wrapper, and these are the moves that it has yet to make.
+pub var is_demonstration = false
+var moves: List<Hold> = []
 
 // The moment that's being heard, and how much later than that a noise made now would sound.
 pub var now = 0
@@ -57,11 +65,16 @@ pub fn take_seat(index: Int) {
   @now = 0
 }
 
-pub fn begin() {
+pub fn begin(as_demonstration: Bool = false) {
   clapping = Cue.applause(@hush_end, @hush_end + applause_ms)
   @is_paused = false
   @hand = fresh_hand(@number)
   @holder = none
+  @is_demonstration = as_demonstration
+  if as_demonstration {
+    @moves = perfect_plan(@piece, @recital.wrapper) else panic("every recital has a perfect plan")
+  }
+
   enter(:playing, @piece.notes.map(note => Cue.bowed(note)) + [clapping])
 }
 
@@ -78,12 +91,16 @@ fn enter(next: Scene, cues: [Cue]) {
 }
 
 pub fn press(take by: Holder) {
-  if not @is_under_way or @holder is not none { return }
+  if not @is_under_way or @is_demonstration or @holder is not none { return }
   time = Speaker.clock().soonest
 
   // The clock starts below 0, so the second half of a double click on Begin makes no noise.
   if not (0 <= time < @piece.end) { return }
   @holder = by
+  take_hold(time)
+}
+
+fn take_hold(time: Int) {
   if @hand.press(time) is some(noise) { Speaker.play(noise) }
 }
 
@@ -142,12 +159,26 @@ fn follow_clock(elapsed: Int) {
 }
 
 fn move_on() {
+  if @is_demonstration { demonstrate() }
   if @reach >= @piece.end { let_go(Speaker.clock().soonest) }
   if @now >= @hush_end + applause_ms { walk_home() }
 }
 
+fn demonstrate() {
+  move = @moves.first() else return
+  soonest = Speaker.clock().soonest
+  if @hand.grip == :loose and soonest + demonstration_lead_ms >= move.from {
+    take_hold(max(soonest, move.from))
+  }
+
+  if soonest + demonstration_lead_ms >= move.to {
+    let_go(max(soonest, move.to))
+    @moves.remove(0)
+  }
+}
+
 fn walk_home() {
   (year, memory) = (@recital.year(), Memory.of(@outcome))
-  @saved.change(it => it.remember(year, memory))
+  if not @is_demonstration { @saved.change(it => it.remember(year, memory)) }
   hum()
 }

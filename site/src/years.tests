@@ -1,5 +1,7 @@
 import test_tabs { css, open_tab }
-import ./helpers { FakeSpeaker, begin_first_recital, first_recital_holds, hold, play_to_the_end }
+import ./helpers {
+  FakeSpeaker, begin_first_recital, first_recital_holds, hold, play_to, play_to_the_end,
+}
 import ./rules/programme { recitals }
 import ./rules/rehearsal { perfect_plan }
 import ./sound/speaker { Cue, Speaker }
@@ -67,4 +69,27 @@ test "a damaged album is treated as an empty one" {
   tab.store(:local, "toffee-album", "[not an album")
   tab.reload()
   expect tab.texts(css("nav button:not([disabled])")) == ["1968 aged 7"]
+}
+
+test "a demonstration plays perfectly, ignores your hands and isn't remembered" {
+  tab = open_tab("/")
+  tab.click("Take your seat")
+  tab.click("Show me how")
+  play_to(500)
+  tab.click(css("#chapel"))
+  for move in perfect_plan(recitals[0].piece, recitals[0].wrapper) else panic("there's no plan") {
+    play_to(move.from - 30)
+    play_to(move.to - 30)
+  }
+
+  play_to_the_end()
+  expect tab.count(css(".verdict .met")) == 3
+  expect tab.stored_keys(:local).is_empty()
+
+  tab.click("My turn")
+  tab.click("Begin")
+  hold(tab, 7000, 7050)
+  expect Speaker.noises.map(noise => noise.start) == [7000]
+  play_to_the_end()
+  expect tab.stored_keys(:local) == ["toffee-album"]
 }

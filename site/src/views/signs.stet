@@ -22,6 +22,9 @@ pub view Signs() {
       <b>"Round {evening.piece.round_at(evening.now)} of {evening.piece.rounds.size}"</b>
       <span>"{@heard.size} of {evening.piece.tune.size} notes heard"</span>
     </p>
+    if evening.is_demonstration {
+      <button class="primary" on.click={evening.begin()}>"My turn"</button>
+    }
     <button class="ghost icon" aria-label="Pause" on.click={evening.pause()}>
       <Icon name={icons.pause}/>
     </button>

@@ -48,19 +48,26 @@ view Verdict() {
         "{@hummer} {@outcome.hummed.size} of {evening.piece.tune.size} notes"
       </Aim>
     </ul>
-    <div class="choices">
-      <button on.click={evening.hum()}>"Hum it again"</button>
-      <button on.click={evening.begin()}>"Try again"</button>
-      if evening.recital.is_alone {
-        <button class="primary" on.click={evening.show_years()}>"Go home"</button>
-      } else {
-        <button on.click={evening.show_years()}>"All years"</button>
-        <button class="primary" on.click={evening.take_seat(evening.number + 1)}>
-          "The years pass"
-        </button>
-      }
-    </div>
+    <Choices/>
   </section>
+}
+
+view Choices() {
+  <div class="choices">
+    <button on.click={evening.hum()}>"Hum it again"</button>
+    if evening.is_demonstration {
+      <button class="primary" on.click={evening.take_seat(evening.number)}>"My turn"</button>
+    } else if evening.recital.is_alone {
+      <button on.click={evening.begin()}>"Try again"</button>
+      <button class="primary" on.click={evening.show_years()}>"Go home"</button>
+    } else {
+      <button on.click={evening.begin()}>"Try again"</button>
+      <button on.click={evening.show_years()}>"All years"</button>
+      <button class="primary" on.click={evening.take_seat(evening.number + 1)}>
+        "The years pass"
+      </button>
+    }
+  </div>
 }
 
 view Aim(is_met: Bool, children: view()) {
@@ -71,6 +78,7 @@ view Aim(is_met: Bool, children: view()) {
 
 fn remark() -> Text {
   outcome = evening.outcome
+  if evening.is_demonstration { return "That’s one way that it might have gone." }
   if outcome.is_perfect() { return evening.recital.parting }
   regret(evening.recital.is_alone, outcome.is_unwrapped, outcome.notes_lost > 0)
 }
