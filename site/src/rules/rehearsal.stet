@@ -38,9 +38,9 @@ fn finish(piece: Piece, hand: Unwrapping, free_at: Int) -> List<Hold>? {
   for note in piece.notes {
     from = note.start + leeway_ms
     if from < free_at or note.loudness == :soft { continue }
-    for to in moments_to_let_go(piece, hand, from) {
+    for to in moments_to_let_go(piece, copy hand, from) {
       hold = Hold { from, to }
-      next = after_hold(hand, hold)
+      next = after_hold(copy hand, hold)
       if not is_harmless(piece, next.noises(to)) { continue }
       rest = finish(piece, next, max(to + 2 * leeway_ms, next.next_twist_at)) else continue
       return [hold] + rest

@@ -17,7 +17,8 @@ pub type Player {
   output: GainNode,
   // A long rustle would take too long to make when it's wanted, so this one is looped.
   rustle: AudioBuffer,
-  sources: List<AudioBufferSourceNode> = [],
+  cued: List<AudioBufferSourceNode> = [],
+  latest_noise: AudioBufferSourceNode? = none,
 }
 
 pub fn Player.new(context: BaseAudioContext, origin: F64) -> Player {
@@ -61,7 +62,7 @@ pub fn Player.cue(edit self, cue: Cue) {
     :applause(from, to) => (from, noises.applause(to - from))
   }
 
-  @start_at(start, AudioBufferSourceNode(@context, buffer: buffer_of([samples])))
+  @cued.push(@start_at(start, buffer_of([samples])))
 }
 
 pub fn Player.play(edit self, noise: Noise) {
@@ -70,23 +71,30 @@ pub fn Player.play(edit self, noise: Noise) {
     else => buffer_of([noises.paper(noise.kind, noise.end - noise.start, noise.start)])
   }
 
-  @start_at(noise.start, AudioBufferSourceNode(@context, buffer: buffer, loop_value: true))
+  @latest_noise = @start_at(noise.start, buffer, is_looped: true)
   @end_latest(noise.end)
 }
 
-fn Player.start_at(edit self, time: Int, source: AudioBufferSourceNode) {
+fn Player.start_at(
+  self,
+  time: Int,
+  buffer: AudioBuffer,
+  is_looped: Bool = false,
+) -> AudioBufferSourceNode {
+  source = AudioBufferSourceNode(@context, buffer: buffer, loop_value: is_looped)
   source.connect(@input)
   source.start(@seconds_at(time))
-  @sources.push(source)
+  source
 }
 
 pub fn Player.end_latest(self, time: Int) {
-  if @sources.last() is some(source) { source.stop(@seconds_at(time)) }
+  if @latest_noise is some(source) { source.stop(@seconds_at(time)) }
 }
 
-// A quick fade keeps the sound from ending with a click.
+// A quick fade keeps the sound from ending with a click. Noises already have their ends, which
+// stopping them again could put off.
 pub fn Player.stop(self) {
   now = @context.current_time
   @output.gain.set_target_at_time(0.0, now, 0.015)
-  for source in @sources { source.stop(now + 0.1) }
+  for source in @cued { source.stop(now + 0.1) }
 }
