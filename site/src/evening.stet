@@ -117,7 +117,7 @@ fn let_go(time: Int) {
 
 pub fn pause() {
   if not @is_under_way { return }
-  let_go(Speaker.clock().soonest)
+  if not @is_demonstration { let_go(Speaker.clock().soonest) }
   @is_paused = true
   Speaker.set_paused(true)
 }
@@ -139,7 +139,7 @@ task pause_when_away {
 }
 
 task keep_time {
-  run while @scene is :playing | :walking
+  run while @is_under_way or @scene == :walking
 
   var last_frame = await Window.next_frame()
   loop {
@@ -154,7 +154,7 @@ task keep_time {
 fn follow_clock(elapsed: Int) {
   reading = Speaker.clock()
   drift = reading.heard - (@now + elapsed)
-  @now = if drift.abs() > 60 { reading.heard } else { @now + elapsed + drift / 6 }
+  @now = if drift.abs() > 60 { reading.heard } else { @now + elapsed + drift / 3 }
   @lag = reading.soonest - reading.heard
 }
 

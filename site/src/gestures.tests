@@ -98,3 +98,15 @@ test "holding a stiff wrapper to the end doesn't escape its creak" {
   tab.key_up("space")
   expect tab.is_visible("Heads turned once")
 }
+
+test "the glass stands still during a pause" {
+  tab = ready_to_peel()
+  hold(tab, 10_500, 10_700)
+  tab.click("Pause")
+  scratch = css(".scratch")
+  paused_at = tab.attribute(scratch, "transform")
+  for _ in 0..10 {
+    test_tabs.wait(20ms)
+    expect tab.attribute(scratch, "transform") == paused_at
+  }
+}

@@ -79,6 +79,8 @@ test "a demonstration plays perfectly, ignores your hands and isn't remembered" 
   tab.click(css("#chapel"))
   for move in perfect_plan(recitals[0].piece, recitals[0].wrapper) else panic("there's no plan") {
     play_to(move.from - 30)
+    tab.click("Pause")
+    tab.click("Carry on")
     play_to(move.to - 30)
   }
 
