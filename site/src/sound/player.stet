@@ -9,6 +9,8 @@ import ./voices
 const rustle_loop_ms = 1900
 const echo_share = 0.3
 
+pub type Recording { start: Int, buffer: AudioBuffer }
+
 pub type Player {
   context: BaseAudioContext,
   // Where time 0 falls on the context's clock, in seconds.
@@ -55,14 +57,18 @@ pub fn Player.time_at(self, seconds: F64) -> Int {
 
 fn Player.seconds_at(self, time: Int) -> F64 { @origin + F64(time) / 1000.0 }
 
-pub fn Player.cue(edit self, cue: Cue) {
+pub fn synthesize(cue: Cue) -> Recording {
   (start, samples) = match cue {
     :bowed(note) => (note.start, voices.violin(note.pitch, note.end - note.start, note.loudness))
     :hummed(tone, hummer) => (tone.start, voices.hum(tone.pitch, tone.end - tone.start, hummer))
     :applause(from, to) => (from, noises.applause(to - from))
   }
 
-  @cued.push(@start_at(start, buffer_of([samples])))
+  Recording { start, buffer: buffer_of([samples]) }
+}
+
+pub fn Player.cue(edit self, recording: Recording) {
+  @cued.push(@start_at(recording.start, recording.buffer))
 }
 
 pub fn Player.play(edit self, noise: Noise) {

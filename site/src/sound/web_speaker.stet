@@ -1,7 +1,7 @@
 // The speaker that a browser has.
 import browser
 import ../rules/listening { Noise }
-import ./player { Player }
+import ./player { Player, synthesize }
 import ./speaker { Cue, Reading, Speaker }
 
 const lead_in_seconds = 0.6
@@ -30,9 +30,11 @@ fn start_player(cues: [Cue]) -> Bool {
   stop_player()
   set_suspended(false)
 
+  // This can take a slow device a second or two, so the clock is only set afterward.
+  recordings = cues.map(cue => synthesize(cue))
   var next = Player(context, context.current_time + lead_in_seconds)
   if cues.any(cue => cue is :bowed(_)) { next.add_echo() }
-  for cue in cues { next.cue(cue) }
+  for recording in recordings { next.cue(recording) }
 
   @current = next
   true
