@@ -93,3 +93,14 @@ pub fn is_last_chance(note: Note, notes: [Note], noises: [Noise]) -> Bool {
       other => other != note and other.place == note.place and is_clean(other, noises)
     )
 }
+
+// There's no free cover. A noise that's longer than a note's ring turns heads or costs a note.
+pub proof fn hiding_costs_a_note(notes: [Note], noise: Noise) {
+  require noise.end - noise.start > ring_ms
+  require every note in notes { note.start < note.end }
+  claim noticed_at(notes, noise) is not none or any note in notes { noise.spoils(note) }
+
+  if noticed_at(notes, noise) is none {
+    prove is_hidden_at(notes, noise.kind, noise.start + ring_ms)
+  }
+}

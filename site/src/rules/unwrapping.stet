@@ -1,12 +1,16 @@
 // A toffee in the hand. Pressing and letting go are the only things that change it, and each of
 // them returns the noises that it makes, so the page sounds the very noises that are judged.
 import ./listening { Noise }
+import ./music { ring_ms }
 
 pub const crackle_ms = 180
 pub const creak_ms = 160
 
 // A peel begins by finding the edge, which rustles and gets nowhere. So tapping never peels.
 pub const find_edge_ms = 150
+
+// No noise is short enough to hide in the ring of a note that has ended.
+claim crackle_ms > ring_ms and creak_ms > ring_ms and find_edge_ms > ring_ms
 
 // Fingers need this long from one twist to the next, or one note could hide them all.
 pub const regrip_ms = 450
