@@ -22,6 +22,9 @@ main { position: fixed; inset: 0; overflow: hidden; background: var(--night); co
 /* Each layer is painted by itself, so that the moving glass doesn't repaint the walls. */
 .layer { position: absolute; inset: 0; width: 100%; height: 100%; will-change: transform }
 
+/* Greens look far brighter than other hues, so their glass is darkened by this much. */
+.pane, .petal { --dim: calc(20% * max(0, 1 - max(var(--hue) - 160, 160 - var(--hue)) / 65)) }
+
 #chapel {
   cursor: pointer;
   touch-action: none;
@@ -55,3 +58,9 @@ dialog.printed h2 { font-size: 2em; font-weight: normal; line-height: 1.1 }
 dialog.printed p { text-wrap: balance }
 dialog.printed button:not(.primary) { background: #e6d5ae }
 dialog.printed::backdrop { background: #0d0b1850; backdrop-filter: none }
+
+/* A phone on its side has no room for a tall programme, so it opens out into two pages. */
+@media (max-height: 480px) and (min-width: 560px) {
+  dialog.printed:has(.story) { display: block; columns: 2; width: 94vw; padding: 1.2rem; font-size: 14px }
+  dialog.printed:has(.story) > * { margin-bottom: 0.6em; break-inside: avoid }
+}

@@ -122,3 +122,13 @@ test "the signs count the rounds, and the notes that have been heard cleanly" {
   play_to(25_400)
   expect tab.is_visible("22 of 22 notes heard")
 }
+
+test "a phone shows the whole of the broadest pane, and of the wrapper's steps" {
+  tab = begin_first_recital()
+  tab.resize(360, 640)
+  play_to(4500)
+  for target in [".pane.lit", ".next-move ol"] {
+    box = tab.bounding_box(css(target))
+    expect box.x >= 0.0 and box.x + box.width <= 360.0 and box.y + box.height <= 640.0
+  }
+}

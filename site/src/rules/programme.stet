@@ -87,7 +87,7 @@ pub const recitals: List<Recital> = [
     toffee: "Mint toffee in striped paper",
     paper: :striped,
     wrapper: Wrapper { steps: [:twist, :twist, :peel(7500), :twist, :twist, :twist] },
-    story: "She has a stick now, which she uses mainly for pointing. This one was your "
+    story: "She has a stick now, which she uses mainly for pointing. This tune was your "
       + "grandfather’s. “Wait for the high part,” she says.",
     advice: "The high part is the loudest, and it comes only once. Keep your hands still.",
     parting: "“He never could reach that note,” she says. “It didn’t stop him.”",

@@ -4,8 +4,8 @@
 .light-2 { --turn: 9 }
 
 .ground, .motif { stroke: var(--lead); stroke-width: 1.6; transition: fill 0.15s }
-.ground { fill: hsl(calc(var(--hue) + var(--turn)) 74% calc(37% + var(--glow))) }
-.motif { fill: hsl(calc(var(--hue) - var(--turn)) 86% calc(59% + var(--glow))) }
+.ground { fill: hsl(calc(var(--hue) + var(--turn)) 74% calc(37% + var(--glow) - var(--dim))) }
+.motif { fill: hsl(calc(var(--hue) - var(--turn)) calc(86% - var(--dim)) calc(59% + var(--glow) - 1.3 * var(--dim))) }
 .facet { fill: #fff; opacity: 0.1 }
 .lead { fill: none; stroke: var(--lead); stroke-width: 6 }
 

@@ -8,8 +8,8 @@
   transition: fill 0.5s;
 }
 
-.kept .deep { fill: hsl(var(--hue) 76% 38%) }
-.kept .bright { fill: hsl(var(--hue) 86% 59%) }
+.kept .deep { fill: hsl(var(--hue) 76% calc(38% - var(--dim))) }
+.kept .bright { fill: hsl(var(--hue) calc(86% - var(--dim)) calc(59% - 1.3 * var(--dim))) }
 .kept.lit .deep { fill: hsl(var(--hue) 100% 68%); transition-duration: 0.06s }
 .kept.lit .bright { fill: hsl(var(--hue) 100% 90%); transition-duration: 0.06s }
 .clear > * { fill: #a9c2f044 }

@@ -8,7 +8,7 @@ pub view Layer(children: view(), ...svg) {
   </svg>
 }
 
-const hues = [178, 165, 352, 335, 135, 22, 26, 220, 250, 282, 305, 44]
+const hues = [190, 178, 352, 335, 138, 22, 26, 220, 250, 282, 305, 44]
 
 // A note has the same color of glass wherever it's shown.
 pub fn hue_of(pitch: Int) -> Int { hues[pitch % 12] }

@@ -27,7 +27,7 @@ pub view Street(window_y: Int, children: view()) {
     <g transform="translate(0 {window_y}) scale(1.8)">
       <circle fill="url(#halo)" r="190"/>children()
     </g>
-    <path class="hills" d="M -2000 480 Q -700 320 -60 560 H 60 Q 600 360 2000 460 V 620 H -2000 Z"/>
+    <path class="hills" d="M -2000 480 Q -700 320 -60 512 H 60 Q 600 360 2000 460 V 620 H -2000 Z"/>
   </Layer>
   <Layer aria-hidden="true">
     <g class="terrace">

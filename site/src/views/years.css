@@ -36,5 +36,6 @@ b { color: var(--gold) }
 span { color: var(--faded); font-size: 0.85em; font-style: italic; white-space: nowrap }
 
 @media (max-aspect-ratio: 2/3) {
-  nav button { width: min(22vw, 92 * var(--unit)) }
+  nav button { width: 22vw }
+  svg { width: calc(70 * var(--unit)) }
 }
