@@ -132,3 +132,11 @@ test "a phone shows the whole of the broadest pane, and of the wrapper's steps" 
     expect box.x >= 0.0 and box.x + box.width <= 360.0 and box.y + box.height <= 640.0
   }
 }
+
+test "clicking about at random breaks nothing" {
+  set_time_limit(120s)
+  tab = begin_first_recital()
+  play_to(each(4500, 60_000))
+  tab.set_frame_rate(2)
+  expect tab.run_random_steps(30) succeeds
+}

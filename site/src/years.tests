@@ -3,7 +3,7 @@ import ./helpers {
   FakeSpeaker, begin_first_recital, first_recital_holds, hold, play_to, play_to_the_end,
 }
 import ./rules/programme { recitals }
-import ./rules/rehearsal { perfect_plan }
+import ./rules/rehearsal { perfect_plan, perform }
 import ./sound/speaker { Cue, Speaker }
 
 with test_tabs, Speaker = FakeSpeaker {}
@@ -77,13 +77,16 @@ test "a demonstration plays perfectly, ignores your hands and isn't remembered" 
   tab.click("Show me how")
   play_to(500)
   tab.click(css("#chapel"))
-  for move in perfect_plan(recitals[0].piece, recitals[0].wrapper) else panic("there's no plan") {
+  (piece, wrapper) = (recitals[0].piece, recitals[0].wrapper)
+  plan = perfect_plan(piece, wrapper) else panic("there's no plan")
+  for move in plan {
     play_to(move.from - 30)
     tab.click("Pause")
     tab.click("Carry on")
     play_to(move.to - 30)
   }
 
+  expect Speaker.noises == perform(piece, wrapper, plan).noises(piece.end)
   play_to_the_end()
   expect tab.count(css(".verdict .met")) == 3
   expect tab.stored_keys(:local).is_empty()
@@ -94,4 +97,18 @@ test "a demonstration plays perfectly, ignores your hands and isn't remembered" 
   expect Speaker.noises.map(noise => noise.start) == [7000]
   play_to_the_end()
   expect tab.stored_keys(:local) == ["toffee-album"]
+}
+
+test "a worse evening in another tab doesn't replace a better one" {
+  (first, second) = (open_tab("/"), open_tab("/"))
+  for tab in [first, second] { tab.click("Take your seat") }
+
+  first.click("Begin")
+  for (from, to) in first_recital_holds { hold(first, from, to) }
+
+  play_to_the_end()
+  second.click("Begin")
+  play_to_the_end()
+  second.click("All years")
+  expect second.texts(css("nav button:first-child")) == ["1968 perfect"]
 }
