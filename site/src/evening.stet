@@ -150,11 +150,12 @@ task keep_time {
   }
 }
 
-// An audio clock moves in jumps. The picture moves with the frames, and is steered toward it.
+// An audio clock moves in jumps. The picture moves with the frames and is steered toward it, but
+// never gets ahead of it.
 fn follow_clock(elapsed: Int) {
   reading = Speaker.clock()
-  drift = reading.heard - (@now + elapsed)
-  @now = if drift.abs() > 60 { reading.heard } else { @now + elapsed + drift / 3 }
+  behind = reading.heard - (@now + elapsed)
+  @now = if 0 <= behind <= 60 { @now + elapsed + behind / 6 } else { reading.heard }
   @lag = reading.soonest - reading.heard
 }
 

@@ -110,3 +110,14 @@ test "the glass stands still during a pause" {
     expect tab.attribute(scratch, "transform") == paused_at
   }
 }
+
+test "with a slow speaker, a peel starts and stops late, and is drawn where it sounds" {
+  Speaker.lag = 200
+  tab = ready_to_peel()
+  hold(tab, 10_500, 10_900)
+  expect Speaker.noises[2] == Noise { kind: :rustle, start: 10_700, end: 11_100 }
+
+  // The line is at 470, and the glass moves by 1 in 8 ms.
+  expect tab.attribute(css(".scratch"), "transform") == "translate(0 495)"
+  expect (tab.attribute(css(".scratch"), "points") else "").ends_with(",-50")
+}
