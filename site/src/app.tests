@@ -1,5 +1,5 @@
 import test_tabs { css, open_tab }
-import ./helpers { FakeSpeaker, begin_first_recital, hold, play_to }
+import ./helpers { FakeSpeaker, begin_first_recital, begin_recital_of, hold, play_to }
 import ./rules/listening { Noise }
 
 with test_tabs, Speaker = FakeSpeaker {}
@@ -78,6 +78,21 @@ test "a note that was spent the first time round comes back with a heart" {
   play_to(26_800)
   expect tab.count(css(".heart")) == tab.count(css(".lit .heart"))
   expect (tab.count(css(".heart")) == 1) == is_spent
+}
+
+test "a note has no heart if it will come again, however long that takes" {
+  // Each note of Greensleeves comes back after 22 s.
+  tab = begin_recital_of(1977)
+  play_to(5000)
+  expect tab.count(css(".pane")) == 10 and tab.count(css(".heart")) == 0
+}
+
+test "a note that's played only once has a heart until it's covered" {
+  tab = begin_recital_of(1996)
+  play_to(27_600)
+  expect tab.count(css(".pane")) == 7 and tab.count(css(".heart")) == 7
+  tab.press("space")
+  expect tab.count(css(".heart")) == 6 and tab.count(css(".lit .heart")) == 0
 }
 
 test "the programme shows the solo and the wrapper, and Escape puts it away" {

@@ -1,6 +1,7 @@
 // What the page tests share. Their speaker's clock moves only when a test moves it.
 import test_tabs { BrowserTab, open_tab, wait }
 import ./rules/listening { Noise }
+import ./rules/programme { recitals }
 import ./sound/speaker { Cue, Reading, Speaker }
 
 with Speaker = FakeSpeaker {}
@@ -61,9 +62,11 @@ pub const first_recital_holds = [
 ]
 
 // This is the Canon, whose notes are a beat of 850 ms each.
-pub fn begin_stiff_recital() -> BrowserTab {
+pub fn begin_stiff_recital() -> BrowserTab { begin_recital_of(1985) }
+
+pub fn begin_recital_of(year: Int) -> BrowserTab {
   tab = begin_first_recital()
-  for _ in 0..3 {
+  for _ in 0..recitals.count(recital => recital.year() < year) {
     play_to_the_end()
     tab.click("The years pass")
     tab.click("Begin")

@@ -88,10 +88,45 @@ pub fn humming(piece: Piece, noises: [Noise]) -> List<Tone> {
 
 // Whether covering this note would lose it for good, after the noises that have been made so far.
 pub fn is_last_chance(note: Note, notes: [Note], noises: [Noise]) -> Bool {
+  claim if notes.has(note) {
+    result == every other in notes {
+      if other.place == note.place { is_clean(other, noises) == (other == note) }
+    }
+  }
+
   is_clean(note, noises)
     and not notes.any(
       other => other != note and other.place == note.place and is_clean(other, noises)
     )
+}
+
+// A heart is never a false alarm: the note would have been hummed, and covering it loses it.
+pub proof fn covering_a_heart_loses_it(
+  piece: Piece,
+  noises: [Noise],
+  next: Noise,
+  after: [Noise],
+  note: Note,
+  tone: Tone,
+) {
+  require after == noises + [next]
+  require piece.notes.has(note) and piece.tune.has(tone) and note.place == tone.place
+  require is_last_chance(note, piece.notes, noises) and next.spoils(note)
+  claim humming(piece, noises).has(tone) and not humming(piece, after).has(tone)
+}
+
+// Nor is a heart ever missing: a noise that covers only a note without one loses nothing.
+pub proof fn a_note_with_no_heart_is_spare(
+  piece: Piece,
+  noises: [Noise],
+  next: Noise,
+  after: [Noise],
+  note: Note,
+) {
+  require after == noises + [next]
+  require not is_last_chance(note, piece.notes, noises)
+  require every other in piece.notes { other == note or not next.spoils(other) }
+  claim every tone in humming(piece, noises) { humming(piece, after).has(tone) }
 }
 
 // There's no free cover. A noise that's longer than a note's ring turns heads or costs a note.
