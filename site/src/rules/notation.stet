@@ -13,12 +13,38 @@ pub type Misprint = pitch(Text) | length(Text) | bowing(Text)
 // One round of a piece: which phrase is played, and how.
 pub data Playing { phrase: Int = 0, bowing: Text }
 
-data Phrase { tones: List<Tone>, start: Int, end: Int }
+type Phrase { tones: List<Tone>, start: Int, end: Int }
+  claim @start <= @end and every tone in @tones { tone.start < tone.end <= @end }
+
+// What's hummed in this note's place has the note's pitch and length.
+spec fn is_from(tune: [Tone], note: Note) -> Bool {
+  tune.get(note.place) is some(tone)
+    and tone.pitch == note.pitch
+    and tone.end - tone.start == note.end - note.start
+}
 
 // The tune is the phrases in order, each of them once.
 pub fn compose(beat: Int, phrases: [Str], playings: [Playing]) -> Piece {
+  require beat >= 2
+  claim if succeeds {
+    every place, tone in result.tune { tone.place == place }
+  }
+
+  claim if succeeds {
+    every note in result.notes { is_from(result.tune, note) }
+  }
+
+  // A note that took no time could hide a noise under its ring, and never be covered.
+  claim if succeeds {
+    every note in result.notes { note.start < note.end <= result.end }
+  }
+
   var tune = List<Tone>(), parts = List<Phrase>()
   for text in phrases {
+    invariant every part in parts {
+      every tone in part.tones { tune.get(tone.place) == tone }
+    }
+
     phrase = read_phrase(text, beat, tune.size, parts.last()?.end else 0)
     tune.extend(phrase.tones)
     parts.push(phrase)
@@ -26,6 +52,8 @@ pub fn compose(beat: Int, phrases: [Str], playings: [Playing]) -> Piece {
 
   var notes = List<Note>(), rounds = List<Round>(), start = opening_hush_ms
   for playing in playings {
+    invariant every note in notes { is_from(tune, note) and note.start < note.end <= start }
+
     phrase = parts[playing.phrase]
     notes.extend(bow(phrase, playing.bowing, start))
     end = start + phrase.end - phrase.start
@@ -37,11 +65,17 @@ pub fn compose(beat: Int, phrases: [Str], playings: [Playing]) -> Piece {
 }
 
 fn read_phrase(text: Str, beat: Int, first_place: Int, start: Int) -> Phrase {
+  require beat >= 2
+  claim if succeeds {
+    every i, tone in result.tones { tone.place == first_place + i }
+  }
+
   var tones = List<Tone>(), time = start
   for word in text.split(' ') {
     if word == "|" { continue }
     (name, length) = word.cut(':')
     half_beats = (length else "1").to_int() else fail Misprint.length(word)
+    if half_beats < 1 { fail Misprint.length(word) }
     end = time + half_beats * beat / 2
     if name != "-" {
       pitch = read_pitch(name) else fail Misprint.pitch(word)

@@ -28,5 +28,7 @@ test "a repeated phrase keeps its places in the tune, and takes a new bowing" {
 test "a misprint is refused" {
   expect compose(600, ["A4 X4"], []) fails Misprint.pitch("X4")
   expect compose(600, ["A4:long"], []) fails Misprint.length("A4:long")
+  expect compose(600, ["A4:0"], []) fails Misprint.length("A4:0")
+  expect compose(600, ["A4 -:-1 B4"], []) fails Misprint.length("-:-1")
   expect compose(600, ["A4 B4"], [Playing { bowing: "O" }]) fails Misprint.bowing("O")
 }

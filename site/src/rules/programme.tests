@@ -1,4 +1,4 @@
-import ./listening { Noise, disturbances }
+import ./listening { Noise, disturbances, humming }
 import ./outcome { judge }
 import ./rehearsal { Hold, perfect_plan, perform }
 import ./unwrapping { Unwrapping }
@@ -41,6 +41,15 @@ test "after the first year, taking every chance costs part of the tune" {
   recital = recitals[each(1..recitals.size)]
   outcome = judge(recital.piece, grab_every_chance(recital))
   expect outcome.is_unwrapped and outcome.notes_lost > 0
+}
+
+test "the violin plays one note at a time, and plays every note of the tune" {
+  piece = recitals[each(0..recitals.size)].piece
+  (tune, notes) = (piece.tune, piece.notes)
+  for i in 1..notes.size { expect notes[i - 1].end <= notes[i].start }
+  for i in 1..tune.size { expect tune[i - 1].end <= tune[i].start }
+
+  expect humming(piece, []) == tune
 }
 
 test "the years go forward, and only at the last do you go alone" {
