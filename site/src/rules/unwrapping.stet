@@ -37,9 +37,29 @@ pub type Unwrapping {
   // No twist comes undone without its crackle.
   claim @settled.count(noise => noise.kind == :crackle)
     == @wrapper.steps[..@steps_done].count(step => step == :twist)
+  // Every millisecond of peeling was a millisecond of rustling, and no rustling is wasted.
+  claim @settled.sum(peeling_in) == @wrapper.steps[..@steps_done].sum(peeling_for) + @peeled_ms
+  // A peel is done as soon as it has had its time.
+  claim @peeled_ms == 0
+    or (@wrapper.steps.get(@steps_done) is some(:peel(whole)) and 0 < @peeled_ms < whole)
+  // A rustle that's held will last just long enough to finish its peel.
   claim if @grip is :peeling(rustle) {
-    rustle.kind == :rustle and @wrapper.steps.get(@steps_done) is some(:peel(_))
+    rustle.kind == :rustle
+      and @wrapper.steps.get(@steps_done) is some(:peel(whole))
+      and @peeled_ms + peeling_in(rustle) == whole
   }
+  claim every noise in @settled { noise.end - noise.start > ring_ms }
+  claim every noise in @settled {
+    noise.kind != :crackle or noise.start + regrip_ms <= @next_twist_at
+  }
+
+pub spec fn peeling_in(noise: Noise) -> Int {
+  if noise.kind == :rustle { noise.end - noise.start - find_edge_ms } else { 0 }
+}
+
+pub spec fn peeling_for(step: Step) -> Int {
+  if step is :peel(ms) { ms } else { 0 }
+}
 
 pub fn Unwrapping.new(take wrapper: Wrapper, beat: Int) -> Unwrapping {
   Unwrapping { wrapper, beat }
@@ -51,6 +71,12 @@ pub fn Unwrapping.is_open(self) -> Bool { @steps_done == @wrapper.steps.size }
 
 // Everything that has sounded or is bound to. A rustle that's held has sounded until `now`.
 pub fn Unwrapping.noises(self, now: Int) -> List<Noise> {
+  claim if @grip is :peeling(rustle) {
+    result == @settled + [cut_short(rustle, now)]
+  } else {
+    result == @settled
+  }
+
   :peeling(rustle) = @grip else return @settled
   @settled + [cut_short(rustle, now)]
 }
@@ -63,6 +89,14 @@ pub fn Unwrapping.peeled_share(self, now: Int) -> F64 {
 }
 
 fn cut_short(rustle: Noise, time: Int) -> Noise {
+  claim result.kind == rustle.kind and result.start == rustle.start
+
+  // It stops when it's let go, but not before the edge is found, nor after the peel is done.
+  spec edge_found = rustle.start + find_edge_ms
+  claim if edge_found <= time <= rustle.end { result.end == time }
+  claim if time < edge_found <= rustle.end { result.end == edge_found }
+  claim if time > rustle.end { result.end == rustle.end }
+
   Noise { ..rustle, end: min(rustle.end, max(time, rustle.start + find_edge_ms)) }
 }
 
@@ -77,6 +111,17 @@ pub fn Unwrapping.press(edit self, time: Int) -> Noise? {
     } else {
       @settled == old @settled and @grip == :peeling(noise)
     }
+  }
+
+  // A press is refused only by a hand that's full, a toffee that's open or a twist that's too soon.
+  claim (result is none)
+    == old (@grip != :loose or @is_open() or (@step() == some(:twist) and time < @next_twist_at))
+  claim if result is some(noise) and noise.kind == :crackle {
+    @next_twist_at == time + regrip_ms and every earlier in old @settled {
+      earlier.kind != :crackle or earlier.start + regrip_ms <= time
+    }
+  } else {
+    @next_twist_at == old @next_twist_at
   }
 
   if @grip != :loose { return none }
@@ -103,6 +148,19 @@ pub fn Unwrapping.let_go(edit self, time: Int) -> Release {
   claim (result.creak is not none) == (@wrapper.is_stiff and old @grip != :loose)
   claim if result.creak is some(creak) { creak.start == time + @beat and @settled.last() == creak }
   claim @grip == :loose
+
+  // The noises that are kept for judging change just as the release says that the sound does.
+  claim if old @grip is :peeling(held) {
+    result.rustle_end == cut_short(held, time).end
+  } else {
+    result.rustle_end is none
+  }
+
+  claim if result.creak is some(creak) {
+    @settled == old @noises(time) + [creak]
+  } else {
+    @settled == old @noises(time)
+  }
 
   if @grip == :loose { return Release {} }
   rustle_end = @stop_peeling(time)
