@@ -25,7 +25,7 @@ fn hides(note: Note, kind: NoiseKind, time: Int) -> Bool {
   note.start <= time < note.end + ring_ms and note.loudness.level >= kind.cover.level
 }
 
-spec fn is_hidden_at(notes: [Note], kind: NoiseKind, time: Int) -> Bool {
+pub spec fn is_hidden_at(notes: [Note], kind: NoiseKind, time: Int) -> Bool {
   any note in notes { hides(note, kind, time) }
 }
 
@@ -52,6 +52,8 @@ pub fn disturbances(notes: [Note], noises: [Noise]) -> List<Int> {
   claim result.is_empty() == every noise in noises {
     every time in noise.start..noise.end { is_hidden_at(notes, noise.kind, time) }
   }
+
+  claim result.size == noises.count(noise => noticed_at(notes, noise) is not none)
 
   noises.filter_map(noise => noticed_at(notes, noise))
 }
@@ -82,6 +84,9 @@ pub fn humming(piece: Piece, noises: [Noise]) -> List<Tone> {
     result.has(tone)
       == any note in piece.notes { note.place == tone.place and is_clean(note, noises) }
   }
+
+  // They come in the tune's order, and none is hummed twice.
+  claim result == piece.tune.filter(tone => result.has(tone))
 
   piece.tune.filter(tone => is_heard(tone.place, piece.notes, noises, Int.max_value()))
 }
