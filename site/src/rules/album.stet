@@ -18,8 +18,23 @@ pub fn Memory.of(outcome: Outcome) -> Memory {
 // The toffee comes first, since sitting still is all that the other two aims take.
 fn Memory.merit(self) -> (Bool, Int, Bool) { (@is_unwrapped, @kept.size, @is_unnoticed) }
 
+spec fn is_better(one: Memory, other: Memory) -> Bool {
+  if one.is_unwrapped != other.is_unwrapped { return one.is_unwrapped }
+  if one.kept.size != other.kept.size { return one.kept.size > other.kept.size }
+  one.is_unnoticed and not other.is_unnoticed
+}
+
 pub fn Album.remember(edit self, year: Int, memory: Memory) {
   claim @by_year.has(year)
+  claim if old @by_year.get(year) is some(best) and is_better(best, memory) {
+    @by_year.get(year) == best
+  } else {
+    @by_year.get(year) == memory
+  }
+
+  claim every other: Int {
+    other == year or @by_year.get(other) == old @by_year.get(other)
+  }
 
   // Trying again can't cost you a toffee, nor any notes once you have the toffee.
   claim every other, before in old @by_year {
