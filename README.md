@@ -35,7 +35,7 @@ A noise is judged at the moment when it sounds, which is a little after you pres
 
 **Only tested:**
 
-- Each of the seven recitals allows an unwrapped toffee, an undisturbed audience and a complete melody. A search finds a way, which still works when it's played 100 ms early or late, and a page test plays all seven.
+- Each of the seven recitals allows an unwrapped toffee, an undisturbed audience and a complete melody. A search finds a way, and a page test plays all seven. That way still works if all of it is moved by up to 100 ms, or if each press and release is out by up to 8 ms of its own. A peel has only 100 ms to spare over all of its holds, so larger slips can leave the toffee wrapped unless you make up the time.
 - The noises that are judged are the ones that sound, and the chosen notes are the ones that are hummed. Page tests check what the speaker is sent. test/sound.mjs records one recital from the built page, and checks where its sounds and silences fall.
 - A note that's said to hide a noise measures louder than it, and one that isn't doesn't. The violin and the humming are in tune. The sound has been measured, but nobody has yet listened to it.
 - How far a peel gets, what's drawn, the gestures, pausing and saving.

@@ -3,15 +3,43 @@ import ./outcome { judge }
 import ./rehearsal { Hold, perfect_plan, perform }
 import ./unwrapping { Unwrapping }
 
-test "every recital can be perfect, even for hands that are a tenth of a second early or late" {
+fn plan_for(recital: Recital) -> List<Hold> {
+  perfect_plan(recital.piece, recital.wrapper) else panic("no plan for {recital.title}")
+}
+
+fn expect_perfect(recital: Recital, plan: [Hold]) {
+  outcome = judge(recital.piece, perform(recital.piece, recital.wrapper, plan))
+  expect outcome.is_unwrapped and outcome.times_noticed == 0
+  expect outcome.hummed == recital.piece.tune
+}
+
+fn moved(hold: Hold, press_by: Int, release_by: Int) -> Hold {
+  Hold { from: hold.from + press_by, to: hold.to + release_by }
+}
+
+test "every recital can be perfect, even if its whole plan is a tenth of a second early or late" {
   for recital in recitals {
-    plan = perfect_plan(recital.piece, recital.wrapper) else panic("no plan for {recital.title}")
-    for shift in -100..=100 by 20 {
-      shifted = plan.map(hold => Hold { from: hold.from + shift, to: hold.to + shift })
-      outcome = judge(recital.piece, perform(recital.piece, recital.wrapper, shifted))
-      expect outcome.is_unwrapped and outcome.times_noticed == 0
-      expect outcome.hummed == recital.piece.tune
+    plan = plan_for(recital)
+    for shift in -100..=100 {
+      expect_perfect(recital, plan.map(hold => moved(hold, shift, shift)))
     }
+  }
+}
+
+// A plan gives each peel 100 ms to spare, and the longest spreads that over six holds.
+type Slip = Int where -8 <= it <= 8
+
+test "a plan survives every hold being a little short, or a little long, at both ends" {
+  (recital, slip) = (recitals[each(0..recitals.size)], each(-8, 8))
+  expect_perfect(recital, plan_for(recital).map(hold => moved(hold, slip, -slip)))
+}
+
+test "a plan survives a small slip in each of its moves" (slips: List<(Slip, Slip)>) {
+  for recital in recitals {
+    var plan = plan_for(recital)
+    for i in 0..min(plan.size, slips.size) { plan[i] = moved(plan[i], slips[i].0, slips[i].1) }
+
+    expect_perfect(recital, plan)
   }
 }
 

@@ -4,7 +4,8 @@ import ./music { Piece }
 import ./outcome { judge }
 import ./unwrapping { Unwrapping, Wrapper }
 
-// A plan is meant for human hands, so it has to work when it's this much early or late.
+// A plan has to work when all of it is this much early or late. Each peel also gets this long to
+// spare, in all, so holds that are cut short soon add up to a wrapped toffee.
 pub const leeway_ms = 100
 
 const tap_ms = 60
