@@ -1,5 +1,7 @@
 import site
 import ./evening
+import ./rules/rehearsal { perfect_plan }
+import ./rules/unwrapping { Unwrapping }
 import ./sound/speaker { Speaker }
 import ./sound/web_speaker { WebSpeaker }
 import ./views/programme_card { ProgrammeCard }
@@ -10,6 +12,17 @@ import ./views/years { YearsScene }
 const config = site.Config { base: "./" }
 
 with Speaker = WebSpeaker {}
+
+// Only these two functions work the wrapper or sound it, and they claim to keep the two in step.
+// The search for a plan has a toffee of its own.
+claim never uses Unwrapping.press except [evening.take_hold, perfect_plan]
+claim never uses Unwrapping.let_go except [evening.let_go, perfect_plan]
+claim never uses Speaker.play except [evening.take_hold, evening.let_go]
+claim never uses Speaker.cut_short except [evening.let_go]
+
+// Each of their callers claims that its move isn't too early for the speaker to act on.
+claim never uses evening.take_hold except [evening.press, evening.move_on]
+claim never uses evening.let_go except [evening.lift, evening.pause, evening.move_on]
 
 fn hear_key_down(event: KeyEvent) {
   if not evening.is_under_way { return }

@@ -91,6 +91,10 @@ fn enter(next: Scene, cues: [Cue]) {
 }
 
 pub fn press(take by: Holder) {
+  claim before take_hold(time) {
+    last Speaker.clock returned reading and time == reading.soonest
+  }
+
   if not @is_under_way or @is_demonstration or @holder is not none { return }
   time = Speaker.clock().soonest
 
@@ -101,14 +105,41 @@ pub fn press(take by: Holder) {
 }
 
 fn take_hold(time: Int) {
+  claim before Unwrapping.press(_, when) { when == time }
+  claim after Unwrapping.press returned some(noise) { Speaker.play(noise) called }
+  claim before Speaker.play(noise) {
+    Unwrapping.press returned some(noise) and not Speaker.play called
+  }
+
   if @hand.press(time) is some(noise) { Speaker.play(noise) }
 }
 
 pub fn lift(by: Holder) {
+  claim before let_go(time) {
+    last Speaker.clock returned reading and time == reading.soonest
+  }
+
   if @holder == by { let_go(Speaker.clock().soonest) }
 }
 
 fn let_go(time: Int) {
+  claim before Unwrapping.let_go(_, when) { when == time }
+  claim after Unwrapping.let_go returned release {
+    (if release.rustle_end is some(end) { Speaker.cut_short(end) called })
+      and (if release.creak is some(creak) { Speaker.play(creak) called })
+  }
+
+  claim before Speaker.cut_short(end) {
+    last Unwrapping.let_go returned release and release.rustle_end == end
+  }
+
+  claim before Speaker.play(noise) {
+    last Unwrapping.let_go returned release and release.creak == noise and not Speaker.play called
+  }
+
+  // The speaker cuts short its latest noise, which mustn't be the creak.
+  claim before Speaker.cut_short(_) { not Speaker.play called }
+
   @holder = none
   release = @hand.let_go(time)
   if release.rustle_end is some(end) { Speaker.cut_short(end) }
@@ -116,6 +147,10 @@ fn let_go(time: Int) {
 }
 
 pub fn pause() {
+  claim before let_go(time) {
+    last Speaker.clock returned reading and time == reading.soonest
+  }
+
   if not @is_under_way { return }
   if not @is_demonstration { let_go(Speaker.clock().soonest) }
   @is_paused = true
@@ -160,9 +195,22 @@ fn follow_clock(elapsed: Int) {
 }
 
 fn move_on() {
+  move_hand()
+  if @now >= @hush_end + applause_ms { walk_home() }
+}
+
+// These are the moves that the page makes by itself.
+fn move_hand() {
+  claim before take_hold(time) {
+    last Speaker.clock returned reading and time >= reading.soonest
+  }
+
+  claim before let_go(time) {
+    last Speaker.clock returned reading and time >= reading.soonest
+  }
+
   if @is_demonstration { demonstrate() }
   if @reach >= @piece.end { let_go(Speaker.clock().soonest) }
-  if @now >= @hush_end + applause_ms { walk_home() }
 }
 
 fn demonstrate() {
