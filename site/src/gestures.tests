@@ -1,8 +1,10 @@
 import test_tabs { css }
 import ./helpers {
-  FakeSpeaker, begin_first_recital, begin_stiff_recital, hold, play_to, play_to_the_end,
+  FakeSpeaker, begin_first_recital, begin_recital_of, begin_stiff_recital, hold, play_to,
+  play_to_the_end,
 }
 import ./rules/listening { Noise }
+import ./rules/programme { recitals }
 import ./sound/speaker { Speaker }
 
 with test_tabs, Speaker = FakeSpeaker {}
@@ -120,4 +122,40 @@ test "with a slow speaker, a peel starts and stops late, and is drawn where it s
   // The line is at 470, and the glass moves by 1 in 8 ms.
   expect tab.attribute(css(".scratch"), "transform") == "translate(0 495)"
   expect (tab.attribute(css(".scratch"), "points") else "").ends_with(",-50")
+}
+
+test "with a slow speaker, a pause is judged by all of the rustle that sounds" {
+  Speaker.lag = 200
+  tab = ready_to_peel()
+  tab.key_down("space")
+
+  // The firm note hides a rustle until 12,400, so only the lag carries this one into the silence.
+  play_to(12_300)
+  tab.press("escape")
+  tab.key_up("space")
+  expect Speaker.noises[2..] == [Noise { kind: :rustle, start: 10_700, end: 12_500 }]
+  tab.click("Carry on")
+  play_to_the_end()
+  expect tab.is_visible("Heads turned once")
+}
+
+test "a press counts only if it would sound before the piece ends" {
+  Speaker.lag = each(0, 200)
+  (time, is_taken) = each((-1, false), (0, true), (42_679, true), (42_680, false), (45_000, false))
+  tab = begin_first_recital()
+  play_to(time - Speaker.lag)
+  tab.press("space")
+  expect Speaker.noises.first()?.start == (if is_taken { some(time) } else { none })
+  play_to_the_end()
+  expect tab.is_visible(if is_taken { "Heads turned once" } else { "Nobody turned round" })
+}
+
+test "in every recital, the last possible creak comes before the applause" {
+  recital = each(recitals.filter(it => it.wrapper.is_stiff))
+  tab = begin_recital_of(recital.year())
+  play_to(recital.piece.end - 1)
+  tab.key_down("space")
+  play_to(recital.piece.end + 100)
+  expect Speaker.noises.map(noise => noise.kind) == [:crackle, :creak]
+  expect Speaker.cues.last() is some(:applause(start, _)) and start >= Speaker.noises[1].end
 }

@@ -47,6 +47,7 @@ test "a whole lifetime can be played perfectly, and the last humming is yours" {
   tab.click("Take your seat")
   for recital in recitals {
     tab.click("Begin")
+    expect Speaker.cues[..Speaker.cues.size - 1] == recital.piece.notes.map(note => Cue.bowed(note))
     for move in perfect_plan(recital.piece, recital.wrapper) else panic("there's no plan") {
       hold(tab, move.from, move.to)
     }
