@@ -37,7 +37,8 @@ A noise is judged at the moment when it sounds, which is a little after you pres
 
 - Each of the seven recitals allows an unwrapped toffee, an undisturbed audience and a complete melody. A search finds a way, and a page test plays all seven. That way still works if all of it is moved by up to 100 ms, or if each press and release is out by up to 8 ms of its own. A peel has only 100 ms to spare over all of its holds, so larger slips can leave the toffee wrapped unless you make up the time.
 - The noises that are judged are the ones that sound, and the chosen notes are the ones that are hummed. Page tests check what the speaker is sent. test/sound.mjs records one recital from the built page, and checks where its sounds and silences fall.
-- A note that's said to hide a noise measures louder than it, and one that isn't doesn't. The violin and the humming are in tune. The sound has been measured, but nobody has yet listened to it.
+- In each solo, every 100 ms that's said to hide a noise measures louder than that noise's average, and a steady note that isn't doesn't. It doesn't hold moment by moment. A note counts as cover from its start, but takes up to 30 ms to swell past the noise, and a crackle's single snaps are louder than its average. While one note fades into the next, the two can be louder or quieter than the rules say. Noises that overlap are judged one at a time.
+- The violin and the humming are in tune, at every pitch that's played. The sound has been measured, but nobody has yet listened to it.
 - How far a peel gets, what's drawn, the gestures, pausing and saving.
 
 ## The code

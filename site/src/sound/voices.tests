@@ -1,5 +1,6 @@
 import ../rules/listening { Noise, NoiseKind, noticed_at }
-import ../rules/music { Note }
+import ../rules/music { Note, Piece }
+import ../rules/programme { recitals }
 import ./noises { paper }
 import ./signal { level_of, sample_rate, samples_per_ms }
 
@@ -21,8 +22,25 @@ fn strongest_pitch(samples: [F64]) -> Int? {
   })
 }
 
+fn played_pitches() -> List<Int> {
+  List.filled_by(128, pitch => pitch).filter(pitch => {
+    recitals.any(recital => recital.piece.tune.any(tone => tone.pitch == pitch))
+  })
+}
+
+fn whole_solo(piece: Piece) -> List<F64> {
+  var samples = List.filled((piece.end + 1000) * samples_per_ms, 0.0)
+  for note in piece.notes {
+    for i, sample in violin(note.pitch, note.end - note.start, note.loudness) {
+      samples[note.start * samples_per_ms + i] += sample
+    }
+  }
+
+  samples
+}
+
 test "a noise is judged to be hidden just when the violin is louder than it" {
-  (kind, loudness, pitch) = (each(NoiseKind.all), each(Loudness.all), each(62, 71, 81))
+  (kind, loudness, pitch) = (each(NoiseKind.all), each(Loudness.all), each(played_pitches()))
   stroke = violin(pitch, 600, loudness)
   note = Note { place: 0, pitch, start: 0, end: 600, loudness }
   noise_level = level_of(paper(kind, 180, pitch))
@@ -32,8 +50,39 @@ test "a noise is judged to be hidden just when the violin is louder than it" {
   }
 }
 
+// The rules count a note as cover from its very start, though it needs a moment to swell.
+test "a note is louder than the noise that it hides within 30 ms" {
+  (kind, pitch) = (each(NoiseKind.all), each(played_pitches()))
+  stroke = violin(pitch, each(230, 2100), kind.cover)
+  expect level_of(part(stroke, 30, 40)) > level_of(paper(kind, 180, pitch))
+}
+
+// One note's ring overlaps the next, and at the same pitch the two can partly cancel.
+test "in each whole solo, every tenth of a second that hides a noise is louder than it" {
+  set_time_limit(120s)
+  piece = recitals[each(0..recitals.size)].piece
+  solo = whole_solo(piece)
+  for kind in NoiseKind.all {
+    noise_level = level_of(paper(kind, 180, 1))
+    for start in 0..piece.end by 10 {
+      end = start + 100
+      is_louder = level_of(part(solo, start, end)) > noise_level
+      if noticed_at(piece.notes, Noise { kind, start, end }) is none {
+        expect is_louder
+      } else if not piece.notes.any(note => is_changing(note, start, end)) {
+        expect not is_louder
+      }
+    }
+  }
+}
+
+// Whether the note begins or is fading between these times.
+fn is_changing(note: Note, start: Int, end: Int) -> Bool {
+  start < note.start < end or (note.end < end and start < note.end + 200)
+}
+
 test "the violin is in tune, Gran hums an octave below it, and you hum lower still" {
-  pitch = each(62, 69, 74, 81)
+  pitch = each(played_pitches())
   expect strongest_pitch(part(violin(pitch, 400, :firm), 150, 350)) == pitch
   expect strongest_pitch(part(hum(pitch, 400, :gran), 150, 350)) == pitch - 12
   expect strongest_pitch(part(hum(pitch, 400, :you), 150, 350)) == pitch - 17
