@@ -1,66 +1,24 @@
 #!/usr/bin/env node
-// The page tests have a fake speaker. This records what the real one plays, and measures it.
+// Records the first recital and its walk home, and checks what sounds and when.
 import assert from "node:assert/strict"
-import { inPage } from "./support/chromium.mjs"
+import { largo } from "./support/largo.mjs"
+import { assertWithinATenth, levelOf, part, pitchOf, stretchesOf } from "./support/measures.mjs"
+import { record } from "./support/recording.mjs"
 
-// The page gets an audio context that records, and whose clock moves only when it's told to.
-function recordInsteadOfPlaying() {
-  window.AudioContext = class extends OfflineAudioContext {
-    currentTime = 0
-    baseLatency = 0.01
-    outputLatency = 0.1
-    constructor() {
-      super(1, 70 * 48_000, 48_000)
-      window.recorder = this
-    }
-    async resume() {}
-  }
-
-  // Without its echo, the chapel's silences are exact.
-  ConvolverNode.prototype.connect = () => {}
-}
-
-async function playAndListen() {
-  const frame = () => new Promise(requestAnimationFrame)
-  const find = async (selector) => {
-    while (!document.querySelector(selector)) await frame()
-    return document.querySelector(selector)
-  }
-  const spaceBar = async (seconds, type) => {
-    recorder.currentTime = seconds
-    await frame()
-    const main = await find("main")
-    main.dispatchEvent(new KeyboardEvent(type, { key: " ", bubbles: true }))
-    await frame()
-  }
-
-  for (const button of ["header .primary", "dialog .primary"]) (await find(button)).click()
-  await find(".next-move")
+const { seen, samples } = await record(async ({ click, hold, playTo, verdict }) => {
+  await click("Take your seat")
+  await click("Begin")
 
   // Two twists and a peel fall in the opening hush. Then the sixth note is covered both times.
   for (const [from, to] of [[1, 1.05], [1.6, 1.65], [2.2, 3], [7.6, 7.9], [27.4, 27.7]]) {
-    await spaceBar(from, "keydown")
-    await spaceBar(to, "keyup")
+    await hold(from, to)
   }
-  recorder.currentTime = 49.4
-  const verdict = (await find(".verdict ul")).innerText.split("\n")
+  await playTo(49.4)
+  return verdict()
+})
 
-  // These are the stretches of sound, in milliseconds.
-  const stretches = []
-  const recording = await recorder.startRendering()
-  recording.getChannelData(0).forEach((sample, index) => {
-    if (sample === 0) return
-    const time = Math.round(index / 48)
-    if (stretches.at(-1)?.[1] > time - 20) stretches.at(-1)[1] = time
-    else stretches.push([time, time])
-  })
-  return { verdict, stretches }
-}
-
-const { verdict, stretches } = await inPage(process.env.SITE, recordInsteadOfPlaying, playAndListen)
-
-assert.deepEqual(verdict, ["Toffee still wrapped", "Heads turned 3 times", "She hums 21 of 22 notes"])
-assert.deepEqual(stretches, [
+assert.deepEqual(seen, ["Toffee still wrapped", "Heads turned 3 times", "She hums 21 of 22 notes"])
+assert.deepEqual(stretchesOf(samples), [
   // The wrapper sounds 25 ms after the key, which is the soonest that it can.
   [1025, 1205],
   [1625, 1805],
@@ -77,3 +35,18 @@ assert.deepEqual(stretches, [
   [54_960, 59_300],
   [59_920, 69_220],
 ])
+
+// A note is measured once the one before it has faded.
+const bowing = "..O..O....o..O...oooo." + "oo...Ooooo.OO.O.O....O"
+const levels = { ".": 0.03, o: 0.08, O: 0.18 }
+const solo = [...largo(3600, 620), ...largo(23_440, 620)]
+for (const [index, { pitch, start, end }] of solo.entries()) {
+  const what = `the violin at ${start}`
+  assert.equal(pitchOf(part(samples, start + 200, start + 300)), pitch, what)
+  assertWithinATenth(levelOf(part(samples, start + 200, end)), levels[bowing[index]], what)
+}
+
+// Gran hums an octave below the violin.
+for (const { pitch, start } of largo(50_000, 620).toSpliced(5, 1)) {
+  assert.equal(pitchOf(part(samples, start + 100, start + 300)), pitch - 12, `Gran at ${start}`)
+}

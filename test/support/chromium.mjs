@@ -23,7 +23,9 @@ function connect(browser) {
   const waiting = []
   let received = ""
   browser.stdio[4].on("data", (chunk) => {
-    const messages = (received + chunk).split("\0")
+    received += chunk
+    if (!chunk.includes(0)) return
+    const messages = received.split("\0")
     received = messages.pop()
     for (const { id, result } of messages.map((text) => JSON.parse(text))) waiting[id]?.(result)
   })

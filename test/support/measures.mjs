@@ -1,0 +1,43 @@
+// Measures a recording. Times are in milliseconds.
+import assert from "node:assert/strict"
+
+const samplesPerMs = 48
+
+export function part(samples, from, to) {
+  return samples.subarray(from * samplesPerMs, to * samplesPerMs)
+}
+
+// Where each stretch of sound starts and ends.
+export function stretchesOf(samples) {
+  const stretches = []
+  samples.forEach((sample, index) => {
+    if (sample === 0) return
+    const time = Math.round(index / samplesPerMs)
+    if (stretches.at(-1)?.[1] > time - 20) stretches.at(-1)[1] = time
+    else stretches.push([time, time])
+  })
+  return stretches
+}
+
+// The root of the mean square.
+export function levelOf(samples) {
+  return Math.sqrt(samples.reduce((sum, sample) => sum + sample * sample, 0) / samples.length)
+}
+
+// The MIDI pitch whose frequency is strongest.
+export function pitchOf(samples) {
+  const strengths = Array.from({ length: 100 }, (_, pitch) => {
+    const step = (2 * Math.PI * 440 * 2 ** ((pitch - 69) / 12)) / (samplesPerMs * 1000)
+    let [along, across] = [0, 0]
+    samples.forEach((sample, index) => {
+      along += sample * Math.cos(step * index)
+      across += sample * Math.sin(step * index)
+    })
+    return Math.hypot(along, across)
+  })
+  return strengths.indexOf(Math.max(...strengths))
+}
+
+export function assertWithinATenth(measured, expected, what) {
+  assert(Math.abs(measured / expected - 1) < 0.1, `${what} measures ${measured}, not ${expected}`)
+}

@@ -1,0 +1,74 @@
+// The page tests have a fake speaker. This records what the real one plays.
+import { inPage } from "./chromium.mjs"
+
+// The page gets an audio context that records, and whose clock moves only when it's told to.
+function recordInsteadOfPlaying() {
+  window.AudioContext = class extends OfflineAudioContext {
+    currentTime = 0
+    baseLatency = 0.01
+    outputLatency = 0.1
+    constructor() {
+      super(1, 80 * 48_000, 48_000)
+      window.recorder = this
+    }
+    async resume() {}
+  }
+
+  // Without its echo, the chapel's silences are exact.
+  ConvolverNode.prototype.connect = () => {}
+}
+
+// What the steps can do. Times are in seconds, on the recorder's clock.
+function controls() {
+  const frame = () => new Promise(requestAnimationFrame)
+  const find = async (selector, text = "") => {
+    for (const deadline = Date.now() + 60_000; Date.now() < deadline; await frame()) {
+      const matches = [...document.querySelectorAll(selector)]
+      const found = matches.find((element) => element.textContent.includes(text))
+      if (found) return found
+    }
+    throw new Error(`the page never showed ${selector} ${text}`)
+  }
+  const click = async (label) => {
+    const button = await find("button", label)
+    button.click()
+    await frame()
+  }
+  const key = async (type, key) => {
+    const main = await find("main")
+    main.dispatchEvent(new KeyboardEvent(type, { key, bubbles: true }))
+    await frame()
+  }
+  const playTo = async (seconds) => {
+    recorder.currentTime = seconds
+
+    // The page reads the clock in one frame, and has drawn it by the next.
+    await frame()
+    await frame()
+  }
+  const hold = async (from, to) => {
+    await playTo(from)
+    await key("keydown", " ")
+    await playTo(to)
+    await key("keyup", " ")
+  }
+  const verdict = async () => (await find(".verdict ul")).innerText.split("\n")
+  return { find, click, key, playTo, hold, verdict }
+}
+
+async function renderAsBase64() {
+  const reader = new FileReader()
+  reader.readAsDataURL(new Blob([(await recorder.startRendering()).getChannelData(0)]))
+  await new Promise((resolve) => (reader.onload = resolve))
+  return reader.result.split(",")[1]
+}
+
+// Runs `steps` inside the built page. Returns what they did as `seen`, and all that sounded.
+export async function record(steps) {
+  const [seen, sound] = await inPage(
+    process.env.SITE,
+    recordInsteadOfPlaying,
+    `async () => [await (${steps})((${controls})()), await (${renderAsBase64})()]`,
+  )
+  return { seen, samples: new Float32Array(Uint8Array.from(Buffer.from(sound, "base64")).buffer) }
+}
