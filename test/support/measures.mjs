@@ -38,6 +38,12 @@ export function pitchOf(samples) {
   return strengths.indexOf(Math.max(...strengths))
 }
 
+// The frequency of a pure tone that changes as fast as this sound does, which tells noises apart.
+export function brightnessOf(samples) {
+  const changes = samples.subarray(1).map((sample, index) => sample - samples[index])
+  return (Math.asin(levelOf(changes) / levelOf(samples) / 2) / Math.PI) * samplesPerMs * 1000
+}
+
 export function assertWithinATenth(measured, expected, what) {
   assert(Math.abs(measured / expected - 1) < 0.1, `${what} measures ${measured}, not ${expected}`)
 }

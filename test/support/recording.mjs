@@ -18,6 +18,12 @@ function recordInsteadOfPlaying() {
   ConvolverNode.prototype.connect = () => {}
 }
 
+function fillAlbum(years) {
+  const memory = { is_unwrapped: false, is_unnoticed: true, kept: [] }
+  const by_year = years.map((year) => [year, memory])
+  localStorage.setItem("toffee-album", JSON.stringify({ by_year }))
+}
+
 // What the steps can do. Times are in seconds, on the recorder's clock.
 function controls() {
   const frame = () => new Promise(requestAnimationFrame)
@@ -64,10 +70,10 @@ async function renderAsBase64() {
 }
 
 // Runs `steps` inside the built page. Returns what they did as `seen`, and all that sounded.
-export async function record(steps) {
+export async function record(steps, { yearsBeen = [] } = {}) {
   const [seen, sound] = await inPage(
     process.env.SITE,
-    recordInsteadOfPlaying,
+    `() => [(${recordInsteadOfPlaying})(), (${fillAlbum})([${yearsBeen}])]`,
     `async () => [await (${steps})((${controls})()), await (${renderAsBase64})()]`,
   )
   return { seen, samples: new Float32Array(Uint8Array.from(Buffer.from(sound, "base64")).buffer) }
