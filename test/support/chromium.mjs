@@ -61,7 +61,7 @@ export async function inPage(folder, prepare, steps) {
       returnByValue: true,
       userGesture: true,
     })
-    if (exceptionDetails) throw new Error(result.description)
+    if (exceptionDetails) throw new Error(exceptionDetails.exception.description)
     return result.value
   } finally {
     send("Browser.close")

@@ -7,11 +7,17 @@ function recordInsteadOfPlaying() {
     currentTime = 0
     baseLatency = 0.01
     outputLatency = 0.1
+    state = "suspended"
     constructor() {
       super(1, 80 * 48_000, 48_000)
       window.recorder = this
     }
-    async resume() {}
+    async suspend() {
+      this.state = "suspended"
+    }
+    async resume() {
+      this.state = "running"
+    }
   }
 
   // Without its echo, the chapel's silences are exact.
@@ -30,7 +36,7 @@ function controls() {
   const find = async (selector, text = "") => {
     for (const deadline = Date.now() + 60_000; Date.now() < deadline; await frame()) {
       const matches = [...document.querySelectorAll(selector)]
-      const found = matches.find((element) => element.textContent.includes(text))
+      const found = matches.find((it) => (it.ariaLabel ?? it.textContent).includes(text))
       if (found) return found
     }
     throw new Error(`the page never showed ${selector} ${text}`)
@@ -46,6 +52,7 @@ function controls() {
     await frame()
   }
   const playTo = async (seconds) => {
+    if (recorder.state !== "running") throw new Error(`the sound is paused before ${seconds} s`)
     recorder.currentTime = seconds
 
     // The page reads the clock in one frame, and has drawn it by the next.
