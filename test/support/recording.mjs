@@ -2,7 +2,7 @@
 import { inPage } from "./chromium.mjs"
 
 // The page gets an audio context that records, and whose clock moves only when it's told to.
-function recordInsteadOfPlaying() {
+function recordInsteadOfPlaying(hasEcho) {
   window.AudioContext = class extends OfflineAudioContext {
     currentTime = 0
     baseLatency = 0.01
@@ -21,7 +21,7 @@ function recordInsteadOfPlaying() {
   }
 
   // Without its echo, the chapel's silences are exact.
-  ConvolverNode.prototype.connect = () => {}
+  if (!hasEcho) ConvolverNode.prototype.connect = () => {}
 }
 
 function fillAlbum(years) {
@@ -77,10 +77,10 @@ async function renderAsBase64() {
 }
 
 // Runs `steps` inside the built page. Returns what they did as `seen`, and all that sounded.
-export async function record(steps, { yearsBeen = [] } = {}) {
+export async function record(steps, { yearsBeen = [], hasEcho = false } = {}) {
   const [seen, sound] = await inPage(
     process.env.SITE,
-    `() => [(${recordInsteadOfPlaying})(), (${fillAlbum})([${yearsBeen}])]`,
+    `() => [(${recordInsteadOfPlaying})(${hasEcho}), (${fillAlbum})([${yearsBeen}])]`,
     `async () => [await (${steps})((${controls})()), await (${renderAsBase64})()]`,
   )
   return { seen, samples: new Float32Array(Uint8Array.from(Buffer.from(sound, "base64")).buffer) }
