@@ -141,6 +141,7 @@ pub proof fn hiding_costs_a_note(notes: [Note], noise: Noise) {
   claim noticed_at(notes, noise) is not none or any note in notes { noise.spoils(note) }
 
   if noticed_at(notes, noise) is none {
+    // Whichever note hides this moment was still being bowed after the noise began.
     prove is_hidden_at(notes, noise.kind, noise.start + ring_ms)
   }
 }

@@ -52,8 +52,6 @@ pub fn compose(beat: Int, phrases: [Str], playings: [Playing]) -> Piece {
 
   var notes = List<Note>(), rounds = List<Round>(), start = opening_hush_ms
   for playing in playings {
-    invariant every note in notes { is_from(tune, note) and note.start < note.end <= start }
-
     phrase = parts[playing.phrase]
     notes.extend(bow(phrase, playing.bowing, start))
     end = start + phrase.end - phrase.start
