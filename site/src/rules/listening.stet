@@ -19,8 +19,10 @@ fn hides(note: Note, kind: NoiseKind, time: Int) -> Bool {
   }
 
   claim if result and kind == :crackle { note.loudness == :strong }
-  claim if note.is_bowed_at(time) and note.loudness == :strong { result }
-  claim if note.is_bowed_at(time) and note.loudness == :firm and kind != :crackle { result }
+
+  spec is_sounding = note.start <= time < note.end + ring_ms
+  claim if is_sounding and note.loudness == :strong { result }
+  claim if is_sounding and note.loudness == :firm and kind != :crackle { result }
 
   note.start <= time < note.end + ring_ms and note.loudness.level >= kind.cover.level
 }

@@ -37,7 +37,7 @@ pub type Unwrapping {
   // No twist comes undone without its crackle.
   claim @settled.count(noise => noise.kind == :crackle)
     == @wrapper.steps[..@steps_done].count(step => step == :twist)
-  // Every millisecond of peeling was a millisecond of rustling, and no rustling is wasted.
+  // Once the edge is found, a peel gets a millisecond further for each millisecond of rustling.
   claim @settled.sum(peeling_in) == @wrapper.steps[..@steps_done].sum(peeling_for) + @peeled_ms
   // A peel is done as soon as it has had its time.
   claim @peeled_ms == 0
@@ -62,6 +62,8 @@ pub spec fn peeling_for(step: Step) -> Int {
 }
 
 pub fn Unwrapping.new(take wrapper: Wrapper, beat: Int) -> Unwrapping {
+  claim result.wrapper == wrapper and result.beat == beat and result.noises(0).is_empty()
+
   Unwrapping { wrapper, beat }
 }
 
@@ -104,6 +106,7 @@ fn peeled_by(rustle: Noise) -> Int { rustle.end - rustle.start - find_edge_ms }
 
 // Returns the noise that starts. A rustle lasts until its peel is done, unless it's let go sooner.
 pub fn Unwrapping.press(edit self, time: Int) -> Noise? {
+  claim @wrapper == old @wrapper and @beat == old @beat
   claim if result is some(noise) { noise.start == time } else { identical(self, old self) }
   claim if result is some(noise) {
     if old @step() == some(:twist) {
@@ -148,6 +151,7 @@ pub fn Unwrapping.let_go(edit self, time: Int) -> Release {
   claim (result.creak is not none) == (@wrapper.is_stiff and old @grip != :loose)
   claim if result.creak is some(creak) { creak.start == time + @beat and @settled.last() == creak }
   claim @grip == :loose
+  claim @wrapper == old @wrapper and @beat == old @beat and @next_twist_at == old @next_twist_at
 
   // The noises that are kept for judging change just as the release says that the sound does.
   claim if old @grip is :peeling(held) {
