@@ -27,19 +27,35 @@ A noise is judged at the moment when it sounds, which is a little after you pres
 
 **Proved,** for any music and any noises (unless their times overflow a 64-bit number):
 
-- Nobody is disturbed exactly when every millisecond of every noise has a loud enough note over it. Nothing hides in a silence or under a soft note.
-- The notes chosen for the humming are exactly those of the tune that were played at least once with no noise over them.
-- A noise that's longer than a note's ring either turns heads or covers a note.
-- Each twist that's undone has made a crackle. A stiff wrapper creaks exactly a beat after it's let go, and letting go of any other brings no creak.
-- Playing a year again can't take its toffee out of the album, nor lower its count of notes once it has the toffee.
+- The verdict counts a turn of heads for each noise that has even a millisecond with no loud enough note over it, and for no other. Nothing hides in a silence or under a soft note.
+- The verdict's humming has exactly those notes of the tune that were played at least once with no noise over them, in order. Each has the pitch and length that the violin gave it.
+- Covering a note that's chosen for a heart loses it from the humming. A noise that covers just one note, which has no heart, loses nothing.
+- Every noise outlasts a note's ring, so it either turns heads or covers a note.
+- Each twist that's undone has made a crackle, at least 450 ms after the one before. Once its edge is found, a peel gets exactly as far as it has rustled. The toffee is open only when all of that is done.
+- A stiff wrapper creaks exactly a beat after it's let go, and letting go of any other brings no creak.
+- The album keeps the better of two evenings, by the toffee, then the count of notes, then whether heads turned. It leaves the other years alone.
+
+**Proved of the page's handlers,** if pages run as Stet's experimental model says:
+
+- The speaker is sent each noise that the wrapper makes, and each early end of a rustle, and no others.
+- A press, a release or a pause is judged at the soonest moment that the speaker says it can sound. No move is judged earlier than that.
+
+The proofs stop at the speaker and at the views. They don't say what comes out of the one, or what the others draw.
+
+**Checked on every call:** the search judges its own plan, and offers it only if it's perfect.
 
 **Only tested:**
 
-- Each of the seven recitals allows an unwrapped toffee, an undisturbed audience and a complete melody. A search finds a way, and a page test plays all seven. That way still works if all of it is moved by up to 100 ms, or if each press and release is out by up to 8 ms of its own. A peel has only 100 ms to spare over all of its holds, so larger slips can leave the toffee wrapped unless you make up the time.
-- The noises that are judged are the ones that sound, and the chosen notes are the ones that are hummed. Page tests check what the speaker is sent. test/sound.mjs records one recital from the built page, and checks where its sounds and silences fall.
-- In each solo, every 100 ms that's said to hide a noise measures louder than that noise's average, and a steady note that isn't doesn't. It doesn't hold moment by moment. A note counts as cover from its start, but takes up to 30 ms to swell past the noise, and a crackle's single snaps are louder than its average. While one note fades into the next, the two can be louder or quieter than the rules say. Noises that overlap are judged one at a time.
+- Each of the seven recitals allows an unwrapped toffee, an undisturbed audience and a complete melody. A search finds a way, and a page test plays all seven.
+- That way still works if all of it is moved by up to 100 ms. Separate slips in each press and release are checked only up to 8 ms. A peel has 100 ms to spare over all of its holds, so larger slips can leave the toffee wrapped unless you make up the time.
+- The page judges the recital that it played, and hums the verdict's notes. Random gestures in all seven are compared with a plain model that sees only what the speaker was sent.
+- The real speaker plays what it's sent. The scripts in test/ record the built page through a stand-in for the audio device. They check where sounds and silences fall, the pitch and loudness of each violin note in 1968, the pitches of both hummers, the three noises, pausing, leaving, the speaker's delay and the echo.
+- In each solo, any 100 ms that's said to hide a noise measures louder than that noise's average, and a steady note that isn't doesn't. That's measured every 10 ms, and doesn't hold moment by moment:
+  - A note counts as cover from its start, but takes up to 30 ms to swell past the noise. A crackle's single snaps are also louder than its average.
+  - While one note fades into the next, the two can be louder than the rules say, or briefly quieter if they have the same pitch.
+  - Noises that overlap are judged one at a time.
 - The violin and the humming are in tune, at every pitch that's played. The sound has been measured, but nobody has yet listened to it.
-- How far a peel gets, what's drawn, the gestures, pausing and saving.
+- What's drawn, including the hearts. Which gestures count, and that no press does after the piece has ended. Pausing and saving.
 
 ## The code
 
