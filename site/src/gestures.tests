@@ -151,6 +151,7 @@ test "a press counts only if it would sound before the piece ends" {
 }
 
 test "in every recital, the last possible creak comes before the applause" {
+  set_time_limit(120s)
   recital = each(recitals.filter(it => it.wrapper.is_stiff))
   tab = begin_recital_of(recital.year())
   play_to(recital.piece.end - 1)

@@ -45,6 +45,7 @@ fn fumble(tab: BrowserTab, seed: u64) {
 }
 
 test "the heads and the humming follow from what the speaker was sent" {
+  set_time_limit(120s)
   recital = recitals[each(0..recitals.size)]
   Speaker.lag = each(0, 25, 200)
   tab = begin_recital_of(recital.year())
