@@ -113,3 +113,13 @@ test "a worse evening in another tab doesn't replace a better one" {
   second.click("All years")
   expect second.texts(css("nav button:first-child")) == ["1968 perfect"]
 }
+
+test "an evening is kept if you leave during the applause" {
+  tab = begin_first_recital()
+  for (from, to) in first_recital_holds { hold(tab, from, to) }
+
+  play_to(45_000)
+  for button in ["Pause", "Programme", "All years"] { tab.click(button) }
+
+  expect tab.texts(css("nav button:not([disabled])")) == ["1968 perfect", "1972 aged 11"]
+}
