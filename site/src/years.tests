@@ -123,3 +123,26 @@ test "an evening is kept if you leave during the applause" {
 
   expect tab.texts(css("nav button:not([disabled])")) == ["1968 perfect", "1972 aged 11"]
 }
+
+test "an evening is kept just when its solo has ended, however and whenever you leave" {
+  set_time_limit(120s)
+  end = recitals[0].piece.end
+  time = end + each(-1, 0, 1500, 3799)
+  tab = begin_first_recital()
+  for (from, to) in first_recital_holds[..5] { hold(tab, from, to) }
+
+  // The last twist comes as late as it can, so an evening that's kept too soon has no toffee.
+  hold(tab, end - 1, end - 1)
+  play_to(time)
+  match each("Programme", "Start again", "reload", "close") {
+    "reload" => tab.reload()
+    "close" => tab.close()
+    button => {
+      tab.click("Pause")
+      tab.click(button)
+    }
+  }
+
+  years = open_tab("/").texts(css("nav button:not([disabled])")).join(", ")
+  expect years == (if time < end { "1968 aged 7" } else { "1968 heads turned, 1972 aged 11" })
+}
