@@ -17,7 +17,7 @@ The music comes down the window as stained glass, and each note sounds as it cro
 - **A stiff wrapper creaks** one beat after you let go. A ring shows where that would fall.
 - **Spend different notes each time round.** A heart marks the last chance to hear one.
 
-"Show me how" plays a recital perfectly. Sitting through a recital opens the next, however it went. The browser keeps each year's best window, going first by the toffee, then the notes, then the heads.
+"Show me how" plays a recital perfectly. Sitting through a solo opens the next, however it went, and you needn't stay for the applause. The browser keeps each year's best window, going first by the toffee, then the notes, then the heads.
 
 ## Its rules
 

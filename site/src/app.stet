@@ -21,8 +21,8 @@ claim never uses Speaker.play except [evening.take_hold, evening.let_go]
 claim never uses Speaker.cut_short except [evening.let_go]
 
 // Each of their callers claims that its move isn't too early for the speaker to act on.
-claim never uses evening.take_hold except [evening.press, evening.move_on]
-claim never uses evening.let_go except [evening.lift, evening.pause, evening.move_on]
+claim never uses evening.take_hold except [evening.press, evening.move_hand]
+claim never uses evening.let_go except [evening.lift, evening.pause, evening.move_hand]
 
 fn hear_key_down(event: KeyEvent) {
   if not evening.is_under_way { return }

@@ -42,6 +42,7 @@ pub live reach = @now + @lag
 pub live noises = @hand.noises(@reach)
 pub live is_eaten = @hand.is_open() and @hand.grip == :loose
 pub live outcome = judge(@piece, @hand)
+live is_solo_over = @now >= @piece.end
 live hush_end = @piece.end + closing_hush_ms
 
 live saved = storage.slot("toffee-album", Album {})
@@ -179,9 +180,14 @@ task keep_time {
   var last_frame = await Window.next_frame()
   loop {
     frame = await Window.next_frame()
+    was_over = @is_solo_over
     follow_clock((frame.round() - last_frame.round()).to_int_clamped())
     last_frame = frame
-    if @is_under_way { move_on() }
+    if not @is_under_way { continue }
+
+    move_hand()
+    if @is_solo_over and not was_over { remember() }
+    if @now >= @hush_end + applause_ms { hum() }
   }
 }
 
@@ -192,11 +198,6 @@ fn follow_clock(elapsed: Int) {
   behind = reading.heard - (@now + elapsed)
   @now = if 0 <= behind <= 60 { @now + elapsed + behind / 6 } else { reading.heard }
   @lag = reading.soonest - reading.heard
-}
-
-fn move_on() {
-  move_hand()
-  if @now >= @hush_end + applause_ms { walk_home() }
 }
 
 // These are the moves that the page makes by itself.
@@ -226,8 +227,8 @@ fn demonstrate() {
   }
 }
 
-fn walk_home() {
+// Nothing changes the verdict once the solo is over, and you might not stay for the applause.
+fn remember() {
   (year, memory) = (@recital.year(), Memory.of(@outcome))
   if not @is_demonstration { @saved.change(it => it.remember(year, memory)) }
-  hum()
 }
