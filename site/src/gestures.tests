@@ -160,3 +160,20 @@ test "in every recital, the last possible creak comes before the applause" {
   expect Speaker.noises.map(noise => noise.kind) == [:crackle, :creak]
   expect Speaker.cues.last() is some(:applause(start, _)) and start >= Speaker.noises[1].end
 }
+
+test "a pause lasts, even if Escape is held down" {
+  tab = begin_first_recital()
+  tab.key_down("escape")
+  tab.key_repeat("escape")
+  tab.key_up("escape")
+  expect Speaker.is_paused and tab.is_visible("Carry on")
+}
+
+test "a pause lasts, even if the space bar was down when Pause was clicked" {
+  tab = ready_to_peel()
+  tab.key_down("space")
+  tab.click("Pause")
+  tab.key_repeat("space")
+  tab.key_up("space")
+  expect Speaker.is_paused and tab.is_visible("Carry on")
+}
