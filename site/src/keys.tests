@@ -1,0 +1,43 @@
+import test_tabs { open_tab }
+import ./helpers { FakeSpeaker, play_to_the_end }
+import ./sound/speaker { Speaker }
+
+with test_tabs, Speaker = FakeSpeaker {}
+
+// Each route is the way to a button, which is given the focus.
+const routes: List<Text> = [
+  "Take your seat",
+  "Take your seat, All years",
+  "Take your seat, Begin",
+  "Take your seat, Begin, Pause",
+  "Take your seat, Begin, Pause, Carry on",
+  "Take your seat, Begin, Pause, Programme",
+  "Take your seat, Begin, Pause, Start again",
+  "Take your seat, Show me how, Pause",
+  "Take your seat, Show me how, My turn",
+  "Take your seat, Begin, listen, The years pass",
+  "Take your seat, Begin, listen, All years",
+]
+
+fn screen_after(route: Str, key: Str, repeats: Int) -> Text {
+  tab = open_tab("/", browser: "repeats-{repeats}")
+  steps = route.split_text(", ").list()
+  for step in steps[..steps.size - 1] {
+    if step == "listen" { play_to_the_end() } else { tab.click(step) }
+  }
+
+  tab.focus(steps[steps.size - 1])
+  tab.key_down(key)
+  for _ in 0..repeats { tab.key_repeat(key) }
+
+  tab.key_up(key)
+  screen = tab.screen()
+  tab.close()
+  screen
+}
+
+test "on every screen, a key that's held does just what one press does" {
+  set_time_limit(120s)
+  (route, key) = (each(routes), each("space", "enter", "escape"))
+  expect screen_after(route, key, 1) == screen_after(route, key, 0)
+}
