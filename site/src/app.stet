@@ -1,5 +1,6 @@
 import site
 import ./evening
+import ./keys { ignore_repeat }
 import ./rules/rehearsal { perfect_plan }
 import ./rules/unwrapping { Unwrapping }
 import ./sound/speaker { Speaker }
@@ -25,6 +26,7 @@ claim never uses evening.take_hold except [evening.press, evening.move_hand]
 claim never uses evening.let_go except [evening.lift, evening.pause, evening.move_hand]
 
 fn hear_key_down(event: KeyEvent) {
+  ignore_repeat(event)
   if not evening.is_under_way { return }
   match event.key {
     " " if not evening.is_demonstration => if not event.repeat { evening.press(:space_bar) }

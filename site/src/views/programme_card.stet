@@ -1,6 +1,7 @@
 // The printed programme, which you read before the solo begins.
 import widgets/dialog
 import ../evening
+import ../keys { ignore_repeat }
 import ../rules/music { Loudness, Note, Piece, Round }
 import ../rules/unwrapping { Step, Wrapper }
 import ./glass { Pane }
@@ -13,6 +14,7 @@ pub view ProgrammeCard() {
     class="printed light"
     aria-label="Tonight’s programme"
     on.close={evening.show_years()}
+    on.keydown={ignore_repeat(event)}
   >
     <p class="occasion">"Winter recital, {@recital.year()} · you are {@recital.age}"</p>
     <h2>"{@recital.title} " <small>{@recital.composer}</small></h2>

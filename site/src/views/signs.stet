@@ -2,6 +2,7 @@
 import icons { Icon }
 import widgets/dialog
 import ../evening
+import ../keys { ignore_repeat }
 import ../rules/listening { is_heard }
 import ./rose { Rose }
 
@@ -30,7 +31,12 @@ pub view Signs() {
     </button>
   </header>
   if evening.is_paused {
-    <dialog.Dialog class="printed light" aria-label="Paused" on.close={evening.resume()}>
+    <dialog.Dialog
+      class="printed light"
+      aria-label="Paused"
+      on.close={evening.resume()}
+      on.keydown={ignore_repeat(event)}
+    >
       <h2>"The bow waits"</h2>
       <div class="choices">
         <button on.click={evening.take_seat(evening.number)}>"Programme"</button>
