@@ -58,3 +58,11 @@ assert.deepEqual(stretchesOf(part(samples, 0, 12_000)), [
 
 // The creak is faded out and not stopped, so a trace of it may be left.
 assert(levelOf(part(samples, 12_000, 80_000)) < 1e-6, "something sounds after the recital is left")
+
+// A demonstration's noises are all sent ahead, and mustn't outlive it.
+const takenOver = await record(async ({ click, playTo }) => {
+  for (const label of ["Take your seat", "Show me how"]) await click(label)
+  await playTo(1)
+  for (const label of ["My turn", "Pause", "Programme"]) await click(label)
+})
+assert(levelOf(takenOver.samples) < 1e-6, "a demonstration goes on sounding after it's left")

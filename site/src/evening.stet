@@ -3,7 +3,7 @@ import storage
 import ./rules/album { Album, Memory }
 import ./rules/outcome { judge }
 import ./rules/programme { Recital, recitals }
-import ./rules/rehearsal { Hold, perfect_plan }
+import ./rules/rehearsal { Hold, perfect_plan, perform_until }
 import ./rules/unwrapping { Unwrapping }
 import ./sound/speaker { Cue, Speaker }
 import ./sound/voices { Hummer }
@@ -12,9 +12,6 @@ import ./sound/voices { Hummer }
 const closing_hush_ms = 1200
 const applause_ms = 2600
 
-// A demonstration's moves are sent to the speaker this early, so a slow frame can't delay them.
-const demonstration_lead_ms = 60
-
 pub type Scene = years | seated | playing | walking
 
 // What's pressing on the wrapper. Only the same key or finger can let go of it.
@@ -22,34 +19,40 @@ pub type Holder = space_bar | pointer(id: Int)
 
 pub var scene = Scene.years
 pub var number = 0
-pub var hand = fresh_hand(0)
+var toffee = fresh_toffee(0)
 pub var is_paused = false
 pub var is_soundless = false
 var holder: Holder? = none
 
-// In a demonstration the page plays the wrapper, and these are the moves that it has yet to make.
-pub var is_demonstration = false
-var moves: List<Hold> = []
+// In a demonstration the page plays the wrapper, and these are its moves.
+var plan: List<Hold>? = none
 
 // The moment that's being heard, and how much later than that a noise made now would sound.
 pub var now = 0
 var lag = 0
 
+pub live is_demonstration = @plan is not none
 pub live is_under_way = @scene == :playing and not @is_paused
 pub live recital = recitals[@number]
 pub live piece = @recital.piece
 pub live reach = @now + @lag
 pub live noises = @hand.noises(@reach)
 pub live is_eaten = @hand.is_open() and @hand.grip == :loose
-pub live outcome = judge(@piece, @hand)
+pub live outcome = judge(@piece, @toffee)
 live is_solo_over = @now >= @piece.end
 live hush_end = @piece.end + closing_hush_ms
+
+// The toffee as it's drawn. A demonstration's moves are made ahead, and shown as their times come.
+pub live hand = match @plan {
+  some(moves) => perform_until(@piece, @recital.wrapper, moves, @reach)
+  none => @toffee
+}
 
 live saved = storage.slot("toffee-album", Album {})
 
 pub fn memory_of(which: Recital) -> Memory? { @saved.value.by_year.get(which.year()) }
 
-fn fresh_hand(index: Int) -> Unwrapping {
+fn fresh_toffee(index: Int) -> Unwrapping {
   Unwrapping(recitals[index].wrapper, recitals[index].piece.beat)
 }
 
@@ -62,21 +65,23 @@ pub fn take_seat(index: Int) {
   Speaker.silence()
   @scene = :seated
   @number = index
-  @hand = fresh_hand(index)
+  @toffee = fresh_toffee(index)
+  @plan = none
   @now = 0
 }
 
 pub fn begin(as_demonstration: Bool = false) {
   clapping = Cue.applause(@hush_end, @hush_end + applause_ms)
   @is_paused = false
-  @hand = fresh_hand(@number)
+  @toffee = fresh_toffee(@number)
   @holder = none
-  @is_demonstration = as_demonstration
+  @plan = none
   if as_demonstration {
-    @moves = perfect_plan(@piece, @recital.wrapper) else panic("every recital has a perfect plan")
+    @plan = perfect_plan(@piece, @recital.wrapper) else panic("every recital has a perfect plan")
   }
 
   enter(:playing, @piece.notes.map(note => Cue.bowed(note)) + [clapping])
+  if not @is_soundless and @plan is some(moves) { demonstrate(moves) }
 }
 
 pub fn hum() {
@@ -112,15 +117,19 @@ fn take_hold(time: Int) {
     Unwrapping.press returned some(noise) and not Speaker.play called
   }
 
-  if @hand.press(time) is some(noise) { Speaker.play(noise) }
+  if @toffee.press(time) is some(noise) { Speaker.play(noise) }
 }
 
 pub fn lift(by: Holder) {
+  if @holder == by { let_go_now() }
+}
+
+fn let_go_now() {
   claim before let_go(time) {
     last Speaker.clock returned reading and time == reading.soonest
   }
 
-  if @holder == by { let_go(Speaker.clock().soonest) }
+  let_go(Speaker.clock().soonest)
 }
 
 fn let_go(time: Int) {
@@ -142,18 +151,14 @@ fn let_go(time: Int) {
   claim before Speaker.cut_short(_) { not Speaker.play called }
 
   @holder = none
-  release = @hand.let_go(time)
+  release = @toffee.let_go(time)
   if release.rustle_end is some(end) { Speaker.cut_short(end) }
   if release.creak is some(creak) { Speaker.play(creak) }
 }
 
 pub fn pause() {
-  claim before let_go(time) {
-    last Speaker.clock returned reading and time == reading.soonest
-  }
-
   if not @is_under_way { return }
-  if not @is_demonstration { let_go(Speaker.clock().soonest) }
+  let_go_now()
   @is_paused = true
   Speaker.set_paused(true)
 }
@@ -185,7 +190,7 @@ task keep_time {
     last_frame = frame
     if not @is_under_way { continue }
 
-    move_hand()
+    if @reach >= @piece.end { let_go_now() }
     if @is_solo_over and not was_over { remember() }
     if @now >= @hush_end + applause_ms { hum() }
   }
@@ -200,8 +205,8 @@ fn follow_clock(elapsed: Int) {
   @lag = reading.soonest - reading.heard
 }
 
-// These are the moves that the page makes by itself.
-fn move_hand() {
+// Every move goes to the speaker during the opening hush, so that no slow frame can delay one.
+fn demonstrate(moves: [Hold]) {
   claim before take_hold(time) {
     last Speaker.clock returned reading and time >= reading.soonest
   }
@@ -210,20 +215,10 @@ fn move_hand() {
     last Speaker.clock returned reading and time >= reading.soonest
   }
 
-  if @is_demonstration { demonstrate() }
-  if @reach >= @piece.end { let_go(Speaker.clock().soonest) }
-}
-
-fn demonstrate() {
-  move = @moves.first() else return
-  soonest = Speaker.clock().soonest
-  if @hand.grip == :loose and soonest + demonstration_lead_ms >= move.from {
+  for move in moves {
+    soonest = Speaker.clock().soonest
     take_hold(max(soonest, move.from))
-  }
-
-  if soonest + demonstration_lead_ms >= move.to {
     let_go(max(soonest, move.to))
-    @moves.remove(0)
   }
 }
 

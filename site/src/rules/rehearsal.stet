@@ -22,6 +22,16 @@ pub fn perform(piece: Piece, wrapper: Wrapper, plan: [Hold]) -> Unwrapping {
   hand
 }
 
+// The toffee partway through a plan, which may be in the middle of a hold.
+pub fn perform_until(piece: Piece, wrapper: Wrapper, plan: [Hold], now: Int) -> Unwrapping {
+  var hand = perform(piece, wrapper, plan.filter(hold => hold.to <= now))
+  if plan.first_where(hold => hold.from <= now < hold.to) is some(held) {
+    _ = hand.press(held.from)
+  }
+
+  hand
+}
+
 fn after_hold(take hand: Unwrapping, hold: Hold) -> Unwrapping {
   _ = hand.press(hold.from)
   _ = hand.let_go(hold.to)
