@@ -76,6 +76,16 @@ test "in each whole solo, every tenth of a second that hides a noise is louder t
   }
 }
 
+test "the violin is louder than a rustle that it hides as a firm note begins" {
+  expect level_of(part(whole_solo(recitals[0].piece), 22_840, 22_850))
+    > level_of(paper(:rustle, 180, 1))
+}
+
+test "the violin is louder than a rustle that it hides where Greensleeves repeats a note" {
+  expect level_of(part(whole_solo(recitals[2].piece), 10_390, 10_430))
+    > level_of(paper(:rustle, 180, 1))
+}
+
 // Whether the note begins or is fading between these times.
 fn is_changing(note: Note, start: Int, end: Int) -> Bool {
   start < note.start < end or (note.end < end and start < note.end + 200)
