@@ -1,5 +1,6 @@
 import ../rules/listening { Noise, NoiseKind, noticed_at }
 import ../rules/music { Note, Piece }
+import ../rules/notation { Playing, compose }
 import ../rules/programme { recitals }
 import ./noises { paper }
 import ./signal { level_of, sample_rate, samples_per_ms }
@@ -71,6 +72,32 @@ test "in each whole solo, every tenth of a second that hides a noise is louder t
         expect is_louder
       } else if not piece.notes.any(note => is_changing(note, start, end)) {
         expect not is_louder
+      }
+    }
+  }
+}
+
+test "in each whole solo, every hundredth of a second that hides a noise is louder than it" {
+  set_time_limit(120s)
+  expect_real_cover(recitals[each(0..recitals.size)].piece)
+}
+
+test "a repeated note gives real cover, at any pitch and pace" {
+  set_time_limit(120s)
+  (name, bowing) = (each("G4", "A4", "B4", "C5", "D5", "E5", "A5"), each("ooo", "OOO", "Oo."))
+  expect_real_cover(
+    compose(each(460, 620, 850), ["{name}:3 {name} {name}:2"], [Playing { bowing }])
+  )
+}
+
+fn expect_real_cover(piece: Piece) {
+  solo = whole_solo(piece)
+  for kind in NoiseKind.all {
+    noise_level = level_of(paper(kind, 180, 1))
+    for start in 0..piece.end + ring_ms by 5 {
+      end = start + 10
+      if noticed_at(piece.notes, Noise { kind, start, end }) is none {
+        expect level_of(part(solo, start, end)) > noise_level
       }
     }
   }
