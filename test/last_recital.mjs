@@ -34,7 +34,7 @@ const noises = [
   [2125, 2625, rustle],
   [3325, 3485, creak],
 ]
-assert.deepEqual(stretchesOf(part(samples, 0, 3600)), noises.map(([start, end]) => [start, end]))
+assert.deepEqual(stretchesOf(part(samples, 0, 3570)), noises.map(([start, end]) => [start, end]))
 for (const [start, end, { level, hertz }] of noises) {
   const sound = part(samples, start, end)
   assertWithinATenth(levelOf(sound), level, `the level at ${start}`)

@@ -51,8 +51,8 @@ assert.deepEqual(stretchesOf(part(samples, 0, 12_000)), [
   // The rustle doesn't come back after the pause.
   [1025, 2025],
   // A solo that's left stops within 100 ms, and the next has its whole opening hush.
-  [3600, 5100],
-  [8600, 10_100],
+  [3570, 5100],
+  [8570, 10_100],
   [11_025, 11_205],
 ])
 

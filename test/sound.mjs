@@ -23,11 +23,11 @@ assert.deepEqual(stretchesOf(samples), [
   [1025, 1205],
   [1625, 1805],
   [2225, 3025],
-  // The violin plays four lines of 15 beats, each of which fades for 200 ms.
-  [3600, 13_100],
-  [13_520, 23_020],
-  [23_440, 32_940],
-  [33_360, 42_860],
+  // The violin plays four lines of 15 beats, each of which swells for 30 ms and fades for 200 ms.
+  [3570, 13_100],
+  [13_490, 23_020],
+  [23_410, 32_940],
+  [33_330, 42_860],
   // The applause follows a hush of 1.2 s.
   [44_480, 47_080],
   // She hums from 50 s, with a gap for the sixth note, and then the tune's own rest.
@@ -36,14 +36,14 @@ assert.deepEqual(stretchesOf(samples), [
   [59_920, 69_220],
 ])
 
-// A note is measured once the one before it has faded.
+// A note is measured once the one before it has faded, and until the next begins to swell.
 const bowing = "..O..O....o..O...oooo." + "oo...Ooooo.OO.O.O....O"
 const levels = { ".": 0.03, o: 0.08, O: 0.18 }
 const solo = [...largo(3600, 620), ...largo(23_440, 620)]
 for (const [index, { pitch, start, end }] of solo.entries()) {
   const what = `the violin at ${start}`
-  assert.equal(pitchOf(part(samples, start + 200, start + 300)), pitch, what)
-  assertWithinATenth(levelOf(part(samples, start + 200, end)), levels[bowing[index]], what)
+  assert.equal(pitchOf(part(samples, start + 180, start + 280)), pitch, what)
+  assertWithinATenth(levelOf(part(samples, start + 200, end - 30)), levels[bowing[index]], what)
 }
 
 // Gran hums an octave below the violin.

@@ -1,8 +1,9 @@
 // Places sounds on an audio context's clock, to the sample.
 import browser
 import ../rules/listening { Noise }
+import ../rules/music { Note }
 import ./noises
-import ./signal { sample_rate }
+import ./signal { Sound, sample_rate }
 import ./speaker { Cue }
 import ./voices
 
@@ -57,14 +58,21 @@ pub fn Player.time_at(self, seconds: F64) -> Int {
 
 fn Player.seconds_at(self, time: Int) -> F64 { @origin + F64(time) / 1000.0 }
 
-pub fn synthesize(cue: Cue) -> Recording {
-  (start, samples) = match cue {
-    :bowed(note) => (note.start, voices.violin(note.pitch, note.end - note.start, note.loudness))
-    :hummed(tone, hummer) => (tone.start, voices.hum(tone.pitch, tone.end - tone.start, hummer))
-    :applause(from, to) => (from, noises.applause(to - from))
+pub fn synthesize(cues: [Cue]) -> List<Recording> {
+  var notes = List<Note>(), sounds = List<Sound>()
+  for cue in cues {
+    match cue {
+      :bowed(note) => notes.push(note)
+      :hummed(tone, hummer) => {
+        samples = voices.hum(tone.pitch, tone.end - tone.start, hummer)
+        sounds.push(Sound { start: tone.start, samples })
+      }
+      :applause(start, end) => sounds.push(Sound { start, samples: noises.applause(end - start) })
+    }
   }
 
-  Recording { start, buffer: buffer_of([samples]) }
+  sounds.append(voices.strokes(notes))
+  sounds.map(sound => Recording { start: sound.start, buffer: buffer_of([sound.samples]) })
 }
 
 pub fn Player.cue(edit self, recording: Recording) {

@@ -4,6 +4,9 @@ import math { tau }
 pub const samples_per_ms = 48
 pub const sample_rate = 48_000.0
 
+// `start` is in milliseconds.
+pub data Sound { start: Int, samples: List<F64> }
+
 pub fn frequency_of(pitch: Int) -> F64 { 440.0 * (F64(pitch - 69) / 12.0).exp2() }
 
 // Rises smoothly from 0 to 1 as `share` does, and stays there.

@@ -1,7 +1,12 @@
 // The sounds that carry the tune: the violin, and somebody humming.
 import math { tau }
-import ../rules/music { Loudness, ring_ms }
-import ./signal { Hiss, Resonance, Sawtooth, ease, frequency_of, record, shaped }
+import ../rules/music { Loudness, Note, ring_ms }
+import ./signal {
+  Hiss, Resonance, Sawtooth, Sound, ease, frequency_of, record, sample_rate, samples_per_ms, shaped,
+}
+
+// The bow lands this early, so that a note has swelled past any noise that it hides when it's due.
+const swell_ms = 30
 
 pub type Hummer = gran | you
 
@@ -11,9 +16,53 @@ table violin_level(loudness: Loudness) -> F64 {
   :strong => 0.18
 }
 
+pub fn strokes(notes: [Note]) -> List<Sound> {
+  var sounds = List<Sound>()
+  for i, note in notes {
+    start = note.start - swell_ms
+    var stroke = Sound { start, samples: violin(note.pitch, note.end - start, note.loudness) }
+    if i > 0 and notes[i - 1].pitch == note.pitch {
+      delay = least_clashing_delay(sounds[i - 1], stroke, note.pitch)
+      stroke.samples = List.filled(delay, 0.0) + stroke.samples[..stroke.samples.size - delay]
+    }
+
+    sounds.push(stroke)
+  }
+
+  sounds
+}
+
+// A repeated note could cancel the ring of the one before, or double it. So it waits for some
+// samples, which come to less than one vibration.
+fn least_clashing_delay(before: Sound, stroke: Sound, pitch: Int) -> Int {
+  period = (sample_rate / frequency_of(pitch)).to_int_clamped()
+  gap = (stroke.start - before.start) * samples_per_ms
+  delays = List.filled_by(16, i => period * i / 16)
+  best = delays.min_by(delay => {
+    ring = before.samples[min(gap + delay, before.samples.size)..]
+    clash(ring, stroke.samples)
+  })
+
+  best else panic("there are delays to choose from")
+}
+
+// The most that two sounds add to or take from each other's energy, in any hundredth of a second.
+fn clash(one: [F64], other: [F64]) -> F64 {
+  var worst = 0.0, sum = 0.0
+  for i in 0..min(one.size, other.size) {
+    sum += one[i] * other[i]
+    if (i + 1) % (10 * samples_per_ms) == 0 {
+      worst = max(worst, sum.abs())
+      sum = 0.0
+    }
+  }
+
+  worst
+}
+
 // The note holds its level for as long as it's bowed, and has lost little of it by the end of
 // its ring, so it really does cover what the rules say that it covers.
-pub fn violin(pitch: Int, length_ms: Int, loudness: Loudness) -> List<F64> {
+fn violin(pitch: Int, length_ms: Int, loudness: Loudness) -> List<F64> {
   fade_ms = 2 * ring_ms
   bowed = F64(length_ms) / 1000.0
   tone = bowed_string(pitch, length_ms + fade_ms, F64(loudness.level) / 3.0)

@@ -31,10 +31,8 @@ fn played_pitches() -> List<Int> {
 
 fn whole_solo(piece: Piece) -> List<F64> {
   var samples = List.filled((piece.end + 1000) * samples_per_ms, 0.0)
-  for note in piece.notes {
-    for i, sample in violin(note.pitch, note.end - note.start, note.loudness) {
-      samples[note.start * samples_per_ms + i] += sample
-    }
+  for stroke in strokes(piece.notes) {
+    for i, sample in stroke.samples { samples[stroke.start * samples_per_ms + i] += sample }
   }
 
   samples
@@ -113,9 +111,9 @@ test "the violin is louder than a rustle that it hides where Greensleeves repeat
     > level_of(paper(:rustle, 180, 1))
 }
 
-// Whether the note begins or is fading between these times.
+// Whether the note is swelling or fading between these times.
 fn is_changing(note: Note, start: Int, end: Int) -> Bool {
-  start < note.start < end or (note.end < end and start < note.end + 200)
+  (note.start - 30 < end and start < note.start) or (note.end < end and start < note.end + 200)
 }
 
 test "the violin is in tune, Gran hums an octave below it, and you hum lower still" {

@@ -31,7 +31,7 @@ fn start_player(cues: [Cue]) -> Bool {
   set_suspended(false)
 
   // This can take a slow device a second or two, so the clock is only set afterward.
-  recordings = cues.map(cue => synthesize(cue))
+  recordings = synthesize(cues)
   var next = Player(context, context.current_time + lead_in_seconds)
   if cues.any(cue => cue is :bowed(_)) { next.add_echo() }
   for recording in recordings { next.cue(recording) }
