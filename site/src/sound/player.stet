@@ -1,6 +1,6 @@
 // Places sounds on an audio context's clock, to the sample.
 import browser
-import ../rules/listening { Noise }
+import ../rules/listening { Noise, NoiseKind }
 import ../rules/music { Note }
 import ./noises
 import ./signal { Sound, sample_rate }
@@ -12,6 +12,8 @@ const echo_share = 0.3
 
 pub type Recording { start: Int, buffer: AudioBuffer }
 
+type PlayedNoise { kind: NoiseKind, end: Int, source: AudioBufferSourceNode }
+
 pub type Player {
   context: BaseAudioContext,
   // Where time 0 falls on the context's clock, in seconds.
@@ -21,7 +23,7 @@ pub type Player {
   // A long rustle would take too long to make when it's wanted, so this one is looped.
   rustle: AudioBuffer,
   cued: List<AudioBufferSourceNode> = [],
-  latest_noise: AudioBufferSourceNode? = none,
+  played: List<PlayedNoise> = [],
 }
 
 pub fn Player.new(context: BaseAudioContext, origin: F64) -> Player {
@@ -85,8 +87,15 @@ pub fn Player.play(edit self, noise: Noise) {
     else => buffer_of([noises.paper(noise.kind, noise.end - noise.start, noise.start)])
   }
 
-  @latest_noise = @start_at(noise.start, buffer, is_looped: true)
-  @end_latest(noise.end)
+  // Noises are judged one at a time, so each takes over from the last of its kind, or a heap of
+  // them could drown the note that hides them.
+  if @played.find_last_where(it => it.kind == noise.kind) is some(index) {
+    @cut_short(index, noise.start)
+  }
+
+  source = @start_at(noise.start, buffer, is_looped: true)
+  source.stop(@seconds_at(noise.end))
+  @played.push(PlayedNoise { kind: noise.kind, end: noise.end, source })
 }
 
 fn Player.start_at(
@@ -101,8 +110,12 @@ fn Player.start_at(
   source
 }
 
-pub fn Player.end_latest(self, time: Int) {
-  if @latest_noise is some(source) { source.stop(@seconds_at(time)) }
+pub fn Player.end_latest(edit self, time: Int) { @cut_short(@played.size - 1, time) }
+
+fn Player.cut_short(edit self, index: Int, time: Int) {
+  end = min(time, @played[index].end)
+  @played[index].end = end
+  @played[index].source.stop(@seconds_at(end))
 }
 
 // A quick fade keeps the sound from ending with a click. Noises already have their ends, which

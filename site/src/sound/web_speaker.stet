@@ -55,7 +55,7 @@ fn play_noise(noise: Noise) {
 }
 
 fn end_noise(time: Int) {
-  if @current is some(playing) { playing.end_latest(time) }
+  if edit @current is some(playing) { playing.end_latest(time) }
 }
 
 fn stop_player() {
