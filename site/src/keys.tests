@@ -1,5 +1,5 @@
 import test_tabs { open_tab }
-import ./helpers { FakeSpeaker, play_to_the_end }
+import ./helpers { FakeSpeaker, begin_first_recital, play_to_the_end }
 import ./sound/speaker { Speaker }
 
 with test_tabs, Speaker = FakeSpeaker {}
@@ -40,4 +40,15 @@ test "on every screen, a key that's held does just what one press does" {
   set_time_limit(120s)
   (route, key) = (each(routes), each("space", "enter", "escape"))
   expect screen_after(route, key, 1) == screen_after(route, key, 0)
+}
+
+test "a space bar that's still down from a peel presses nothing on a later screen" {
+  tab = begin_first_recital()
+  tab.key_down("space")
+  for button in ["Pause", "Programme", "All years"][..each(1..=3)] { tab.click(button) }
+
+  screen = tab.screen()
+  tab.key_repeat("space")
+  tab.key_up("space")
+  expect tab.screen() == screen
 }
