@@ -28,12 +28,12 @@ A noise is judged at the moment when it sounds, which is a little after you pres
 **Proved,** for any music and any noises (unless their times overflow a 64-bit number):
 
 - The verdict counts a turn of heads for each noise that has even a millisecond with no loud enough note over it, and for no other. Nothing hides in a silence or under a soft note.
-- The verdict's humming has exactly those notes of the tune that were played at least once with no noise over them, in order. Each has the pitch and length that the violin gave it.
+- The verdict's humming has exactly those notes of the tune that were played at least once with no noise over them, in order. Each has the pitch and length that the violin gave it, before it's moved down into the hummer's voice.
 - Covering a note that's chosen for a heart loses it from the humming. A noise that covers just one note, which has no heart, loses nothing.
 - Every noise outlasts a note's ring, so it either turns heads or covers a note.
 - Each twist that's undone has made a crackle, at least 450 ms after the one before. Once its edge is found, a peel gets exactly as far as it has rustled. The toffee is open only when all of that is done.
 - A stiff wrapper creaks exactly a beat after it's let go, and letting go of any other brings no creak.
-- The album keeps the better of two evenings, by the toffee, then the count of notes, then whether heads turned. It leaves the other years alone.
+- The album keeps the better of two evenings, by the toffee, then the count of notes, then whether heads turned. It leaves the other years alone. Turning a verdict into an entry is only tested.
 
 **Proved of the page's handlers,** if pages run as Stet's experimental model says:
 
@@ -47,19 +47,27 @@ The proofs stop at the speaker and at the views. They don't say what comes out o
 **Only tested:**
 
 - Each of the seven recitals allows an unwrapped toffee, an undisturbed audience and a complete melody. A search finds a way, and a page test plays all seven.
-- That way still works if all of it is moved by up to 100 ms. Separate slips in each press and release are checked only up to 8 ms. A peel has 100 ms to spare over all of its holds, so larger slips can leave the toffee wrapped unless you make up the time.
+- Each also has a way that works when every press and release is up to 100 ms out. The way that "Show me how" takes is tighter: it can be moved by 100 ms as a whole, but separate slips are checked only up to 8 ms.
+- A demonstration sounds just its plan, however slowly the page is drawn.
 - The page judges the recital that it played, and hums the verdict's notes. Random gestures in all seven are compared with a plain model that sees only what the speaker was sent.
-- The real speaker plays what it's sent. The scripts in test/ record the built page through a stand-in for the audio device. They check where sounds and silences fall, the pitch and loudness of each violin note in 1968, the pitches of both hummers, the three noises, pausing, leaving, the speaker's delay and the echo.
-- In each solo, any 100 ms that's said to hide a noise measures louder than that noise's average, and a steady note that isn't doesn't. That's measured every 10 ms, and doesn't hold moment by moment:
-  - A note counts as cover from its start, but takes up to 30 ms to swell past the noise. A crackle's single snaps are also louder than its average.
-  - While one note fades into the next, the two can be louder than the rules say, or briefly quieter if they have the same pitch.
-  - Noises that overlap are judged one at a time.
+- The real speaker plays what it's sent. The scripts in test/ record the built page through a stand-in for the audio device. They check where sounds and silences fall, the pitch and loudness of each violin note in 1968, the pitches of both hummers, the three noises, quick taps, pausing, leaving, the speaker's delay and the echo.
+- In each solo, any 10 ms that's said to hide a noise measures louder than that noise's average, and a steady note that isn't doesn't. A crackle's single snaps are louder than its average. Noises that overlap are judged one at a time, but only one of each kind sounds at once, and a rustle and a creak together measure less than a steady firm note.
 - The violin and the humming are in tune, at every pitch that's played. The sound has been measured, but nobody has yet listened to it.
-- What's drawn, including the hearts. Which gestures count, and that no press does after the piece has ended. Pausing and saving.
+- What's drawn, including the hearts. Which gestures count, and that no press does after the piece has ended. Pausing, held keys and saving.
+
+## Questions for the owner
+
+The spec doesn't settle these, so each is left as it was built.
+
+- **Should a repeated bar count as hearing its notes?** Bars 1 and 2 of the Largo come again as bars 5 and 6, but each has its own place in the humming. So a note that's covered in bar 1 of both rounds is a gap, even if she heard bar 5. Counting them as one would make most years easier.
+- **Should cover follow the sound at a note's very edges?** It runs from the note's start until 100 ms after its end. By its level, a strong note would hide a rustle some 15 ms sooner and 60 ms longer, and two firm notes briefly match a crackle where they overlap. A rustle and a creak together are slightly louder than the very end of a firm note's ring.
+- **Should a press just after "Carry on" count?** It does, so a double click on that button makes a noise. Ignoring it would also ignore someone who's hurrying back to a peel.
+- **Should pausing make a stiff wrapper creak?** Pausing lets go, so the creak can turn heads once you carry on. Sparing it would make Pause a way to dodge creaks.
+- **Should the game pause if the browser stops the sound by itself?** If the tab keeps the focus, the glass just stands still, and presses still count. Pause and then "Carry on" start it again.
 
 ## The code
 
-- site/src/rules has the music, the wrapper, the judging and the search, with no vars or views. To add a recital, write it in pieces.stet and programme.stet, and the tests will say whether it can be played perfectly.
+- site/src/rules has the music, the wrapper, the judging and the search, with no vars or views. To add a recital, write it in pieces.stet and programme.stet, and the tests will say whether it can be played perfectly. They also need a way through it in `roomy_plans`.
 - site/src/sound makes the samples, and plays them through the `Speaker` port, which is also the game's clock.
 - site/src/evening.stet has the state, and site/src/views draws it.
 
