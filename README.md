@@ -51,7 +51,7 @@ The proofs stop at the speaker and at the views. They don't say what comes out o
 - A demonstration sounds just its plan, however slowly the page is drawn.
 - The page judges the recital that it played, and hums the verdict's notes. Random gestures in all seven are compared with a plain model that sees only what the speaker was sent.
 - The real speaker plays what it's sent. The scripts in test/ record the built page through a stand-in for the audio device. They check where sounds and silences fall, the pitch and loudness of each violin note in 1968, the pitches of both hummers, the three noises, quick taps, pausing, leaving, the speaker's delay and the echo.
-- In each solo, any 10 ms that's said to hide a noise measures louder than that noise's average, and a steady note that isn't doesn't. A crackle's single snaps are louder than its average. Noises that overlap are judged one at a time, but only one of each kind sounds at once, and a rustle and a creak together measure less than a steady firm note.
+- In each solo, any 10 ms that's said to hide a noise measures louder than that noise's average. A steady note that doesn't hide it measures quieter, over 100 ms. A crackle's single snaps are louder than its average. Noises that overlap are judged one at a time, but only one of each kind sounds at once, and a rustle and a creak together measure less than a steady firm note.
 - The violin and the humming are in tune, at every pitch that's played. The sound has been measured, but nobody has yet listened to it.
 - What's drawn, including the hearts. Which gestures count, and that no press does after the piece has ended. Pausing, held keys and saving.
 
