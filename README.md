@@ -21,7 +21,13 @@ The music comes down the window as stained glass, and each note sounds as it cro
 
 ## Its rules
 
-Nothing is rounded in your favor: any noise while a note is being bowed covers that note. A note does ring on for 100 ms, and can still hide a noise then. The chapel's fainter echo counts for nothing. Twists have to be 450 ms apart, and the first 150 ms of each peel only finds the edge. Pausing, or leaving the tab, lets go of the wrapper.
+Nothing is rounded in your favor: any noise while a note is being bowed covers that note. Twists have to be 450 ms apart, and the first 150 ms of each peel only finds the edge.
+
+A note can hide a noise from its start until 100 ms after its end, while it rings on. The chapel's fainter echo counts for nothing, and noises that overlap are judged one at a time. That rule has a limit, since it doesn't quite follow the sound at a note's very edges. By its level, a strong note would hide a rustle some 15 ms sooner and 60 ms longer, and two firm notes briefly match a crackle where they overlap. A rustle and a creak together are slightly louder than the very end of a firm note's ring.
+
+A bar that's repeated within the tune has its own place in the humming, and hearing its twin doesn't count. Bar 1 of the Largo comes again as bar 5, but a note that's covered in bar 1 of both rounds is still a gap.
+
+Pausing, or leaving the tab, lets go of the wrapper, so a stiff one creaks a beat after you carry on.
 
 A noise is judged at the moment when it sounds, which is a little after you press. With a slow speaker, the mark above the line moves up to show where that will be, if the browser reports the delay.
 
@@ -59,10 +65,7 @@ The proofs stop at the speaker and at the views. They don't say what comes out o
 
 The spec doesn't settle these, so each is left as it was built.
 
-- **Should a repeated bar count as hearing its notes?** Bars 1 and 2 of the Largo come again as bars 5 and 6, but each has its own place in the humming. So a note that's covered in bar 1 of both rounds is a gap, even if she heard bar 5. Counting them as one would make most years easier.
-- **Should cover follow the sound at a note's very edges?** It runs from the note's start until 100 ms after its end. By its level, a strong note would hide a rustle some 15 ms sooner and 60 ms longer, and two firm notes briefly match a crackle where they overlap. A rustle and a creak together are slightly louder than the very end of a firm note's ring.
 - **Should a press just after "Carry on" count?** It does, so a double click on that button makes a noise. Ignoring it would also ignore someone who's hurrying back to a peel.
-- **Should pausing make a stiff wrapper creak?** Pausing lets go, so the creak can turn heads once you carry on. Sparing it would make Pause a way to dodge creaks.
 - **Should the game pause if the browser stops the sound by itself?** If the tab keeps the focus, the glass just stands still, and presses still count. Pause and then "Carry on" start it again.
 
 ## The code
