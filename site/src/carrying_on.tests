@@ -1,4 +1,4 @@
-import test_tabs { css }
+import test_tabs { BrowserTab, css }
 import ./helpers {
   FakeSpeaker, begin_first_recital, begin_recital_of, hold, play_to, play_to_the_end,
 }
@@ -66,4 +66,60 @@ test "the space bar can hurry back to a peel" {
   ]
   play_to_the_end()
   expect tab.is_visible("Nobody turned round") and tab.is_visible("She hums 37 of 37 notes")
+}
+
+fn end_pause(tab: BrowserTab, way: Str) {
+  match way {
+    "escape" | "enter" | "space" => tab.press(way)
+    button => tab.click(button)
+  }
+}
+
+test "however a pause ends, the picture counts from just 500 ms later, and the space bar at once" {
+  set_time_limit(120s)
+  Speaker.lag = each(0, 200)
+  tab = begin_first_recital()
+  way = each("Carry on", "Start again", "escape", "enter", "space")
+
+  // Each pause has its own 500 ms.
+  for time in [1000, 1300] {
+    play_to(time)
+    tab.click("Pause")
+    end_pause(tab, way)
+  }
+
+  (delay, is_key) = each((0, false), (499, false), (500, false), (600, false), (0, true))
+  play_to(Speaker.heard + delay)
+  if is_key { tab.press("space") } else { tab.click(css("#chapel")) }
+
+  start = Speaker.heard + Speaker.lag
+  counts = start >= 0 and (is_key or delay >= 500)
+  expect Speaker.noises.first()?.start == (if counts { some(start) } else { none })
+}
+
+test "a press that's ignored neither blocks the space bar nor lets go for it" {
+  tab = begin_recital_of(1977)
+  play_to(3600)
+  for button in ["Pause", "Carry on"] { tab.click(button) }
+
+  tab.hover(css("#chapel"))
+  tab.pointer_down()
+  tab.key_down("space")
+  play_to(4200)
+  tab.pointer_up()
+  play_to(4600)
+  tab.key_up("space")
+  expect Speaker.noises == [Noise { kind: :rustle, start: 3600, end: 4600 }]
+}
+
+test "a pause in one recital costs no presses in the next" {
+  tab = begin_first_recital()
+  play_to(4400)
+  for button in ["Pause", "Carry on"] { tab.click(button) }
+
+  play_to_the_end()
+  tab.click("Try again")
+  play_to(each(0, 4500))
+  tab.click(css("#chapel"))
+  expect Speaker.noises.size == 1
 }
