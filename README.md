@@ -29,6 +29,8 @@ A bar that's repeated within the tune has its own place in the humming, and hear
 
 Pausing, or leaving the tab, lets go of the wrapper, so a stiff one creaks a beat after you carry on.
 
+For the first 500 ms after a pause ends, a press of the mouse or a finger on the picture is ignored, however long it's held, since it could be half of a double click. That time is on the recital's clock. The space bar counts as soon as the sound is back, and the buttons work throughout.
+
 A noise is judged at the moment when it sounds, which is a little after you press. With a slow speaker, the mark above the line moves up to show where that will be, if the browser reports the delay.
 
 **Proved,** for any music and any noises (unless their times overflow a 64-bit number):
@@ -65,7 +67,6 @@ The proofs stop at the speaker and at the views. They don't say what comes out o
 
 The spec doesn't settle these, so each is left as it was built.
 
-- **Should a press just after "Carry on" count?** It does, so a double click on that button makes a noise. Ignoring it would also ignore someone who's hurrying back to a peel.
 - **Should the game pause if the browser stops the sound by itself?** If the tab keeps the focus, the glass just stands still, and presses still count. Pause and then "Carry on" start it again.
 
 ## The code

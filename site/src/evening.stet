@@ -12,6 +12,9 @@ import ./sound/voices { Hummer }
 const closing_hush_ms = 1200
 const applause_ms = 2600
 
+// A pause may be ended by a double click, whose second half lands on the picture.
+const double_click_ms = 500
+
 pub type Scene = years | seated | playing | walking
 
 // What's pressing on the wrapper. Only the same key or finger can let go of it.
@@ -23,6 +26,7 @@ var toffee = fresh_toffee(0)
 pub var is_paused = false
 pub var is_soundless = false
 var holder: Holder? = none
+var pointer_counts_from = 0
 
 // In a demonstration the page plays the wrapper, and these are its moves.
 var plan: List<Hold>? = none
@@ -72,16 +76,20 @@ pub fn take_seat(index: Int) {
 
 pub fn begin(as_demonstration: Bool = false) {
   clapping = Cue.applause(@hush_end, @hush_end + applause_ms)
+  ends_a_pause = @scene == :playing and @is_paused
   @is_paused = false
   @toffee = fresh_toffee(@number)
   @holder = none
+  @pointer_counts_from = 0
   @plan = none
   if as_demonstration {
     @plan = perfect_plan(@piece, @recital.wrapper) else panic("every recital has a perfect plan")
   }
 
   enter(:playing, @piece.notes.map(note => Cue.bowed(note)) + [clapping])
-  if not @is_soundless and @plan is some(moves) { demonstrate(moves) }
+  if @is_soundless { return }
+  if ends_a_pause { ignore_second_click() }
+  if @plan is some(moves) { demonstrate(moves) }
 }
 
 pub fn hum() {
@@ -106,6 +114,7 @@ pub fn press(take by: Holder) {
 
   // The clock starts below 0, so the second half of a double click on Begin makes no noise.
   if not (0 <= time < @piece.end) { return }
+  if by is :pointer(_) and time < @pointer_counts_from { return }
   @holder = by
   take_hold(time)
 }
@@ -166,7 +175,10 @@ pub fn pause() {
 pub fn resume() {
   @is_paused = false
   Speaker.set_paused(false)
+  ignore_second_click()
 }
+
+fn ignore_second_click() { @pointer_counts_from = Speaker.clock().soonest + double_click_ms }
 
 // A key that's let go in another window is never reported, and a hidden tab gets no frames.
 task pause_when_away {
