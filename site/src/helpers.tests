@@ -11,13 +11,15 @@ pub shared data FakeSpeaker {
   lag: Int = 0,
   heard: Int = 0,
   is_paused: Bool = false,
+  is_withheld: Bool = false,
   cues: List<Cue> = [],
   noises: List<Noise> = [],
 }
 
 pub FakeSpeaker is Speaker {
   fn begin(edit self, cues: [Cue]) -> Bool {
-    self = FakeSpeaker { has_sound: @has_sound, lag: @lag, heard: -600, cues }
+    self =
+      FakeSpeaker { has_sound: @has_sound, lag: @lag, is_withheld: @is_withheld, heard: -600, cues }
     @has_sound
   }
 
@@ -31,6 +33,17 @@ pub FakeSpeaker is Speaker {
 // Moves the music on, and lets the page draw it.
 pub fn play_to(time: Int) {
   Speaker.heard = time
+  wait(50ms)
+}
+
+// These two are the browser's doing.
+pub fn stop_sound() {
+  Speaker.is_withheld = true
+  wait(50ms)
+}
+
+pub fn give_sound_back() {
+  Speaker.is_withheld = false
   wait(50ms)
 }
 
