@@ -12,6 +12,7 @@ pub shared data FakeSpeaker {
   heard: Int = 0,
   is_paused: Bool = false,
   is_withheld: Bool = false,
+  is_interrupted: Bool = false,
   cues: List<Cue> = [],
   noises: List<Noise> = [],
 }
@@ -36,9 +37,10 @@ pub fn play_to(time: Int) {
   wait(50ms)
 }
 
-// These two are the browser's doing.
-pub fn stop_sound() {
-  Speaker.is_withheld = true
+// These two are the browser's doing. A brief stop is over before the next frame.
+pub fn stop_sound(is_brief: Bool = false) {
+  if not Speaker.is_withheld and not Speaker.is_paused { Speaker.is_interrupted = true }
+  Speaker.is_withheld = not is_brief
   wait(50ms)
 }
 

@@ -8,15 +8,43 @@ function recordInsteadOfPlaying(hasEcho) {
     baseLatency = 0.01
     outputLatency = 0.1
     state = "suspended"
+    stoppedAs = null
+    waiting = []
+
+    // A promise that holds up the page's requests, as a slow device would.
+    delay = null
     constructor() {
       super(1, 80 * 48_000, 48_000)
       window.recorder = this
     }
     async suspend() {
-      this.state = "suspended"
+      if (this.delay) await this.delay
+      this.become("suspended")
     }
     async resume() {
-      this.state = "running"
+      if (this.delay) await this.delay
+      if (this.stoppedAs === "interrupted") {
+        this.become("interrupted")
+        throw new DOMException("The sound is in use", "InvalidStateError")
+      }
+      if (this.stoppedAs) await new Promise((resolve) => this.waiting.push(resolve))
+      else this.become("running")
+    }
+    become(state) {
+      if (state === this.state) return
+      this.state = state
+      setTimeout(() => this.dispatchEvent(new Event("statechange")))
+    }
+
+    // These two are the browser's doing. It gives the sound back even to a page that has paused.
+    stopSound(state) {
+      this.stoppedAs = state
+      this.become(state)
+    }
+    giveSoundBack() {
+      this.stoppedAs = null
+      this.become("running")
+      for (const resolve of this.waiting.splice(0)) resolve()
     }
   }
 
@@ -31,7 +59,7 @@ function fillAlbum(years) {
 }
 
 // What the steps can do. Times are in seconds, on the recorder's clock.
-function controls() {
+export function controls() {
   const frame = () => new Promise(requestAnimationFrame)
   const find = async (selector, text = "") => {
     for (const deadline = Date.now() + 60_000; Date.now() < deadline; await frame()) {
@@ -51,6 +79,11 @@ function controls() {
     main.dispatchEvent(new KeyboardEvent(type, { key, bubbles: true }))
     await frame()
   }
+
+  // Lets the page hear of a change to the sound, and draw what follows from it.
+  const settle = async () => {
+    for (let turn = 0; turn < 3; turn++) await new Promise(setTimeout).then(frame)
+  }
   const playTo = async (seconds) => {
     if (recorder.state !== "running") throw new Error(`the sound is paused before ${seconds} s`)
     recorder.currentTime = seconds
@@ -66,7 +99,7 @@ function controls() {
     await key("keyup", " ")
   }
   const verdict = async () => (await find(".verdict ul")).innerText.split("\n")
-  return { find, click, key, playTo, hold, verdict }
+  return { find, click, key, settle, playTo, hold, verdict }
 }
 
 async function renderAsBase64() {
