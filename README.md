@@ -29,6 +29,8 @@ A bar that's repeated within the tune has its own place in the humming, and hear
 
 Pausing, or leaving the tab, lets go of the wrapper, so a stiff one creaks a beat after you carry on.
 
+If the browser stops the sound during a recital or a demonstration, the game pauses just as the Pause button pauses it. It stays paused and silent until you choose, even if the browser gives the sound back first, and "Carry on" goes on from where the music stopped. If the sound is still withheld then, or is slow to start, no card comes up and no press counts until it's back, but you can pause or leave. The walk home never pauses.
+
 For the first 500 ms after a pause ends, a press of the mouse or a finger on the picture is ignored, however long it's held, since it could be half of a double click. That time is on the recital's clock. The space bar counts as soon as the sound is back, and the buttons work throughout.
 
 A noise is judged at the moment when it sounds, which is a little after you press. With a slow speaker, the mark above the line moves up to show where that will be, if the browser reports the delay.
@@ -62,12 +64,6 @@ The proofs stop at the speaker and at the views. They don't say what comes out o
 - In each solo, any 10 ms that's said to hide a noise measures louder than that noise's average. A steady note that doesn't hide it measures quieter, over 100 ms. A crackle's single snaps are louder than its average. Noises that overlap are judged one at a time, but only one of each kind sounds at once, and a rustle and a creak together measure less than a steady firm note.
 - The violin and the humming are in tune, at every pitch that's played. The sound has been measured, but nobody has yet listened to it.
 - What's drawn, including the hearts. Which gestures count, and that no press does after the piece has ended. Pausing, held keys and saving.
-
-## Questions for the owner
-
-The spec doesn't settle these, so each is left as it was built.
-
-- **Should the game pause if the browser stops the sound by itself?** If the tab keeps the focus, the glass just stands still, and presses still count. Pause and then "Carry on" start it again.
 
 ## The code
 

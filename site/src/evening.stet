@@ -5,7 +5,7 @@ import ./rules/outcome { judge }
 import ./rules/programme { Recital, recitals }
 import ./rules/rehearsal { Hold, perfect_plan, perform_until }
 import ./rules/unwrapping { Unwrapping }
-import ./sound/speaker { Cue, Speaker }
+import ./sound/speaker { Cue, Reading, Speaker }
 import ./sound/voices { Hummer }
 
 // The hush outlasts a beat, so even the last possible creak comes before the applause.
@@ -109,8 +109,15 @@ pub fn press(take by: Holder) {
     last Speaker.clock returned reading and time == reading.soonest
   }
 
+  // While the sound is stopped, for whatever reason, no press reaches the wrapper.
+  claim before take_hold(_) {
+    not @is_paused and last Speaker.clock returned reading and reading.playback == :running
+  }
+
   if not @is_under_way or @is_demonstration or @holder is not none { return }
-  time = Speaker.clock().soonest
+  clock = Speaker.clock()
+  if clock.playback != :running { return }
+  time = clock.soonest
 
   // The clock starts below 0, so the second half of a double click on Begin makes no noise.
   if not (0 <= time < @piece.end) { return }
@@ -178,7 +185,9 @@ pub fn resume() {
   ignore_second_click()
 }
 
-fn ignore_second_click() { @pointer_counts_from = Speaker.clock().soonest + double_click_ms }
+fn ignore_second_click() {
+  @pointer_counts_from = Speaker.clock().soonest + double_click_ms
+}
 
 // A key that's let go in another window is never reported, and a hidden tab gets no frames.
 task pause_when_away {
@@ -198,20 +207,21 @@ task keep_time {
   loop {
     frame = await Window.next_frame()
     was_over = @is_solo_over
-    follow_clock((frame.round() - last_frame.round()).to_int_clamped())
+    reading = Speaker.clock()
+    follow_clock(reading, (frame.round() - last_frame.round()).to_int_clamped())
     last_frame = frame
     if not @is_under_way { continue }
 
     if @reach >= @piece.end { let_go_now() }
     if @is_solo_over and not was_over { remember() }
     if @now >= @hush_end + applause_ms { hum() }
+    if reading.playback == :interrupted { pause() }
   }
 }
 
 // An audio clock moves in jumps. The picture moves with the frames and is steered toward it, but
 // never gets ahead of it.
-fn follow_clock(elapsed: Int) {
-  reading = Speaker.clock()
+fn follow_clock(reading: Reading, elapsed: Int) {
   behind = reading.heard - (@now + elapsed)
   @now = if 0 <= behind <= 60 { @now + elapsed + behind / 6 } else { reading.heard }
   @lag = reading.soonest - reading.heard

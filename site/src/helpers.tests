@@ -2,7 +2,7 @@
 import test_tabs { BrowserTab, open_tab, wait }
 import ./rules/listening { Noise }
 import ./rules/programme { recitals }
-import ./sound/speaker { Cue, Reading, Speaker }
+import ./sound/speaker { Cue, Playback, Reading, Speaker }
 
 with Speaker = FakeSpeaker {}
 
@@ -19,16 +19,35 @@ pub shared data FakeSpeaker {
 
 pub FakeSpeaker is Speaker {
   fn begin(edit self, cues: [Cue]) -> Bool {
-    self =
-      FakeSpeaker { has_sound: @has_sound, lag: @lag, is_withheld: @is_withheld, heard: -600, cues }
+    self = FakeSpeaker {
+      has_sound: @has_sound,
+      lag: @lag,
+      is_withheld: @is_withheld,
+      heard: -600,
+      cues,
+    }
+
     @has_sound
   }
 
-  fn clock(self) -> Reading { Reading { heard: @heard, soonest: @heard + @lag } }
+  fn clock(self) -> Reading {
+    Reading { heard: @heard, soonest: @heard + @lag, playback: @playback() }
+  }
+
   fn play(edit self, noise: Noise) { @noises.push(noise) }
   fn cut_short(edit self, end: Int) { @noises[@noises.size - 1].end = end }
-  fn set_paused(edit self, is_paused: Bool) { @is_paused = is_paused }
+
+  fn set_paused(edit self, is_paused: Bool) {
+    @is_paused = is_paused
+    @is_interrupted = false
+  }
+
   fn silence(edit self) { @cues.clear() }
+}
+
+fn FakeSpeaker.playback(self) -> Playback {
+  if @is_interrupted { return :interrupted }
+  if @is_paused or @is_withheld { :stopped } else { :running }
 }
 
 // Moves the music on, and lets the page draw it.

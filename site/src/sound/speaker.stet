@@ -5,9 +5,14 @@ import ./voices { Hummer }
 
 pub type Cue = bowed(Note) | hummed(Tone, Hummer) | applause(start: Int, end: Int)
 
+// Sound is interrupted once the browser has stopped it unasked, even if it has since given it back,
+// and until the page next begins, pauses or carries on. Sound that has yet to start is just
+// stopped.
+pub type Playback = running | stopped | interrupted
+
 // Sound takes a while to reach the ear. `heard` is the moment that's arriving there now, and
 // `soonest` is the earliest moment at which a new noise could still be played.
-pub data Reading { heard: Int, soonest: Int }
+pub data Reading { heard: Int, soonest: Int, playback: Playback }
 
 pub port Speaker {
   // Silences whatever was playing, and sets the clock to a little before 0. It returns false if
@@ -19,7 +24,7 @@ pub port Speaker {
   // Brings the latest noise to an early end.
   cut_short(end: Int)
 
-  // The clock stops while the sound is paused.
+  // The sound and its clock stay stopped throughout a pause, whatever the browser does.
   set_paused(is_paused: Bool)
   silence()
 }

@@ -2,7 +2,7 @@
 import browser
 import ../rules/listening { Noise }
 import ./player { Player, synthesize }
-import ./speaker { Cue, Reading, Speaker }
+import ./speaker { Cue, Playback, Reading, Speaker }
 
 const lead_in_seconds = 0.6
 
@@ -12,6 +12,8 @@ const notice_seconds = 0.015
 // A browser allows sound only after a click or a key press, so this is made when it's first used.
 var audio: AudioContext? = none
 var current: Player? = none
+var playback = Playback.stopped
+var is_paused = false
 
 pub data WebSpeaker {}
 
@@ -20,15 +22,19 @@ pub WebSpeaker is Speaker {
   fn clock(self) -> Reading { read_clock() else panic("the speaker hasn't begun") }
   fn play(self, noise: Noise) { play_noise(noise) }
   fn cut_short(self, end: Int) { end_noise(end) }
-  fn set_paused(self, is_paused: Bool) { set_suspended(is_paused) }
+
+  fn set_paused(self, is_paused: Bool) {
+    if is_paused { pause_player() } else { resume_player() }
+  }
+
   fn silence(self) { stop_player() }
 }
 
 fn start_player(cues: [Cue]) -> Bool {
   if @audio is none and window.supports("AudioContext") { @audio = AudioContext() }
   context = @audio else return false
+  resume_player()
   stop_player()
-  set_suspended(false)
 
   // This can take a slow device a second or two, so the clock is only set afterward.
   recordings = synthesize(cues)
@@ -42,11 +48,13 @@ fn start_player(cues: [Cue]) -> Bool {
 
 fn read_clock() -> Reading? {
   (context, playing) = (try @audio, try @current)
+  note_playback(context)
   now = context.current_time
   to_the_ear = if context.supports("outputLatency") { context.output_latency } else { 0.0 }
   Reading {
     heard: playing.time_at(now - context.base_latency - to_the_ear),
     soonest: playing.time_at(now + context.base_latency + notice_seconds),
+    playback: @playback,
   }
 }
 
@@ -62,9 +70,54 @@ fn stop_player() {
   if @current is some(playing) { playing.stop() }
 }
 
-action set_suspended(is_suspended: Bool) {
+fn pause_player() {
+  context = @audio else return
+  @is_paused = true
+  @playback = :stopped
+  suspend(context)
+}
+
+fn resume_player() {
+  context = @audio else return
+  @is_paused = false
+  @playback = :stopped
+  resume(context)
+}
+
+// A browser may refuse these two while it withholds the sound, and the playback already tells that.
+action suspend(context: AudioContext) {
   overlap if running
 
+  await context.suspend() catch _ {}
+
+  // The player may have carried on by now, and this stop mustn't be taken for the browser's.
+  note_playback(context)
+}
+
+action resume(context: AudioContext) {
+  overlap if running
+
+  await context.resume() catch _ {}
+}
+
+fn note_playback(context: AudioContext) {
+  @playback = next_playback(@playback, context.state == :running, suspend.running)
+}
+
+table next_playback(last: Playback, is_running: Bool, is_stop_wanted: Bool) -> Playback {
+  :interrupted | _     | _     => :interrupted
+  _            | true  | _     => :running
+  :running     | false | false => :interrupted
+  _            | false | _     => :stopped
+}
+
+task follow_browser {
+  run while @audio is not none
+
   context = @audio else return
-  if is_suspended { await context.suspend() } else { await context.resume() }
+  loop {
+    _ = await context.next_statechange()
+    note_playback(context)
+    if @is_paused and context.state == :running { suspend(context) }
+  }
 }

@@ -40,6 +40,8 @@ pub view RecitalScene() {
     on.pointermove={}
     on.pointerup={evening.lift(:pointer(event.id))}
     on.pointercancel={evening.lift(:pointer(event.id))}
+    // A finger that's lifted mustn't click a card that has come up under it.
+    on.touchstart.prevent={}
     on.contextmenu.prevent={}
   >
     <ColoredLight/>
