@@ -7,7 +7,7 @@ import { controls, record } from "./support/recording.mjs"
 
 // Browsers have two names for sound that they've stopped.
 for (const state of ["suspended", "interrupted"]) {
-  const steps = async ({ click, key, playTo, settle, verdict }, state) => {
+  const steps = async ({ click, find, key, playTo, settle, verdict }, state) => {
     const expectCard = async (isExpected, when) => {
       await settle()
       const isUp = document.body.innerText.includes("The bow waits")
@@ -36,11 +36,15 @@ for (const state of ["suspended", "interrupted"]) {
     recorder.stopSound(state)
     await expectCard(true, "when the sound stops again")
     recorder.giveSoundBack()
+    recorder.currentTime += 10
     await expectCard(true, "when the sound is given back")
     if (recorder.state !== "suspended") throw new Error("the sound runs behind the card")
     await click("Carry on")
+    await playTo(13.5)
+    const { innerText } = await find("header span")
+    if (innerText !== "0 of 22 notes heard") throw new Error(`the hush ends with ${innerText}`)
 
-    await playTo(50)
+    await playTo(60)
     recorder.stopSound(state)
     await expectCard(false, "on the walk home")
     recorder.giveSoundBack()
@@ -57,7 +61,7 @@ for (const state of ["suspended", "interrupted"]) {
     "Nobody turned round",
     "She hums 22 of 22 notes",
   ])
-  assert.deepEqual(stretchesOf(part(samples, 0, 4000)), [[3570, 4000]])
+  assert.deepEqual(stretchesOf(part(samples, 0, 14_000)), [[13_570, 14_000]])
 }
 
 // A browser may run its clock for a while before the page can stop it again. Those two seconds have
@@ -78,13 +82,14 @@ const demonstrate = async ({ click, playTo, settle }, stops) => {
 const recordStops = async (stops) =>
   (await record(`(controls) => (${demonstrate})(controls, [${stops}])`, { yearsBeen })).samples
 
-const stops = [2000, 3750, 4700, 9000, 14_000, 21_000, 26_000, 38_000]
+// These fall in the hush, a crackle, a creak, bare notes, and rustles before and after they loop.
+const stops = [2000, 3750, 4700, 9000, 14_000, 21_000, 26_000, 28_000, 38_000]
 const [whole, broken] = [await recordStops([]), await recordStops(stops)]
 for (const [index, to] of [...stops, 60_000].entries()) {
   const [from, shift] = [stops[index - 1] ?? 0, 2000 * index]
   const expected = part(whole, from, to)
   const error = levelOf(part(broken, from + shift, to + shift).map((it, at) => it - expected[at]))
-  assert(error < 0.001, `the sound from ${from} to ${to} is out by ${error}`)
+  assert(error < 1e-6, `the sound from ${from} to ${to} is out by ${error}`)
   assert.equal(levelOf(part(broken, to + shift + 1, to + shift + 1999)), 0, `the pause at ${to}`)
 }
 

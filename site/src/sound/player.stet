@@ -12,17 +12,19 @@ const echo_share = 0.3
 
 pub type Recording { start: Int, buffer: AudioBuffer }
 
-type PlayedNoise { kind: NoiseKind, end: Int, source: AudioBufferSourceNode }
+type CuedSound { start: Int, source: AudioBufferSourceNode }
+type PlayedNoise { kind: NoiseKind, start: Int, end: Int, source: AudioBufferSourceNode }
 
 pub type Player {
   context: BaseAudioContext,
   // Where time 0 falls on the context's clock, in seconds.
   origin: F64,
+  paused_at: F64? = none,
   input: GainNode,
   output: GainNode,
   // A long rustle would take too long to make when it's wanted, so this one is looped.
   rustle: AudioBuffer,
-  cued: List<AudioBufferSourceNode> = [],
+  cued: List<CuedSound> = [],
   played: List<PlayedNoise> = [],
 }
 
@@ -53,6 +55,9 @@ pub fn Player.add_echo(self) {
   share.connect(@output)
 }
 
+// The context's clock, except that it stands still during a pause.
+pub fn Player.now(self) -> F64 { @paused_at else @context.current_time }
+
 // Converts a time on the context's clock to the game's milliseconds.
 pub fn Player.time_at(self, seconds: F64) -> Int {
   ((seconds - @origin) * 1000.0).round().to_int_clamped()
@@ -78,7 +83,8 @@ pub fn synthesize(cues: [Cue]) -> List<Recording> {
 }
 
 pub fn Player.cue(edit self, recording: Recording) {
-  @cued.push(@start_at(recording.start, recording.buffer))
+  source = @start_at(recording.start, recording.buffer)
+  @cued.push(CuedSound { start: recording.start, source })
 }
 
 pub fn Player.play(edit self, noise: Noise) {
@@ -95,7 +101,7 @@ pub fn Player.play(edit self, noise: Noise) {
 
   source = @start_at(noise.start, buffer, is_looped: true)
   source.stop(@seconds_at(noise.end))
-  @played.push(PlayedNoise { kind: noise.kind, end: noise.end, source })
+  @played.push(PlayedNoise { kind: noise.kind, start: noise.start, end: noise.end, source })
 }
 
 fn Player.start_at(
@@ -118,10 +124,53 @@ fn Player.cut_short(edit self, index: Int, time: Int) {
   @played[index].source.stop(@seconds_at(end))
 }
 
+// A browser can start the context again during a pause, and the page only hears of that afterward.
+// So a pause is muted, and whatever time slips by is made up when it ends.
+pub fn Player.pause(edit self) {
+  @paused_at = @now()
+  @output.gain.set_value_at_time(0.0, @now())
+}
+
+pub fn Player.resume(edit self) {
+  paused_at = @paused_at.take() else return
+  now = @context.current_time
+  @output.gain.set_value_at_time(1.0, now)
+  if now == paused_at { return }
+
+  @origin += now - paused_at
+  for index, sound in copy @cued {
+    @cued[index].source = @restart(sound.source, sound.start, now)
+  }
+
+  for index, noise in copy @played {
+    end = @seconds_at(noise.end)
+    if end <= now { continue }
+    @played[index].source = @restart(noise.source, noise.start, now)
+    @played[index].source.stop(end)
+  }
+}
+
+// A source can't be moved once it's started, so a new one takes over, partway through if need be.
+fn Player.restart(
+  self,
+  stale: AudioBufferSourceNode,
+  time: Int,
+  now: F64,
+) -> AudioBufferSourceNode {
+  stale.stop(now)
+  buffer = stale.buffer else panic("every source has a buffer")
+  start = @seconds_at(time)
+  elapsed = max(0.0, now - start)
+  source = AudioBufferSourceNode(@context, buffer: buffer, loop_value: stale.loop)
+  source.connect(@input)
+  source.start(max(start, now), if stale.loop { elapsed % buffer.duration } else { elapsed })
+  source
+}
+
 // A quick fade keeps the sound from ending with a click. Noises already have their ends, which
 // stopping them again could put off.
 pub fn Player.stop(self) {
   now = @context.current_time
   @output.gain.set_target_at_time(0.0, now, 0.015)
-  for source in @cued { source.stop(now + 0.1) }
+  for sound in @cued { sound.source.stop(now + 0.1) }
 }

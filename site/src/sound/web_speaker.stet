@@ -49,7 +49,7 @@ fn start_player(cues: [Cue]) -> Bool {
 fn read_clock() -> Reading? {
   (context, playing) = (try @audio, try @current)
   note_playback(context)
-  now = context.current_time
+  now = playing.now()
   to_the_ear = if context.supports("outputLatency") { context.output_latency } else { 0.0 }
   Reading {
     heard: playing.time_at(now - context.base_latency - to_the_ear),
@@ -74,6 +74,7 @@ fn pause_player() {
   context = @audio else return
   @is_paused = true
   @playback = :stopped
+  if edit @current is some(playing) { playing.pause() }
   suspend(context)
 }
 
@@ -81,6 +82,7 @@ fn resume_player() {
   context = @audio else return
   @is_paused = false
   @playback = :stopped
+  if edit @current is some(playing) { playing.resume() }
   resume(context)
 }
 
