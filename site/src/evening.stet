@@ -110,8 +110,9 @@ pub fn press(take by: Holder) {
   }
 
   // While the sound is stopped, for whatever reason, no press reaches the wrapper.
+  claim if old @is_paused { take_hold never called }
   claim before take_hold(_) {
-    not @is_paused and last Speaker.clock returned reading and reading.playback == :running
+    last Speaker.clock returned reading and reading.playback == :running
   }
 
   if not @is_under_way or @is_demonstration or @holder is not none { return }

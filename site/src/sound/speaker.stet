@@ -5,9 +5,8 @@ import ./voices { Hummer }
 
 pub type Cue = bowed(Note) | hummed(Tone, Hummer) | applause(start: Int, end: Int)
 
-// Sound is interrupted once the browser has stopped it unasked, even if it has since given it back,
-// and until the page next begins, pauses or carries on. Sound that has yet to start is just
-// stopped.
+// Sound is `stopped` if it's paused or has yet to start. Once the browser has stopped it unasked,
+// it's `interrupted` until the next `begin` or `set_paused`, even if it comes back sooner.
 pub type Playback = running | stopped | interrupted
 
 // Sound takes a while to reach the ear. `heard` is the moment that's arriving there now, and

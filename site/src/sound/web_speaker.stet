@@ -86,7 +86,7 @@ fn resume_player() {
   resume(context)
 }
 
-// A browser may refuse these two while it withholds the sound, and the playback already tells that.
+// A browser that's withholding the sound may refuse these two, which just leaves it stopped.
 action suspend(context: AudioContext) {
   overlap if running
 
@@ -103,7 +103,8 @@ action resume(context: AudioContext) {
 }
 
 fn note_playback(context: AudioContext) {
-  @playback = next_playback(@playback, context.state == :running, suspend.running)
+  is_running = context.state == :running and not @is_paused
+  @playback = next_playback(@playback, is_running, suspend.running)
 }
 
 table next_playback(last: Playback, is_running: Bool, is_stop_wanted: Bool) -> Playback {
@@ -113,6 +114,7 @@ table next_playback(last: Playback, is_running: Bool, is_stop_wanted: Bool) -> P
   _            | false | _     => :stopped
 }
 
+// A stop can be over before the clock is next read, and can end during a pause.
 task follow_browser {
   run while @audio is not none
 
