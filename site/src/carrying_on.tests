@@ -123,3 +123,16 @@ test "a pause in one recital costs no presses in the next" {
   tab.click(css("#chapel"))
   expect Speaker.noises.size == 1
 }
+
+test "a double click outside the card carries on, and makes no noise" {
+  tab = begin_first_recital()
+  play_to(2400)
+  tab.point_at(css("#chapel"), 0.0, 100.0)
+  tab.press("escape")
+  for _ in 0..2 {
+    tab.pointer_down()
+    tab.pointer_up()
+  }
+
+  expect not Speaker.is_paused and Speaker.noises.is_empty()
+}
