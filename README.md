@@ -27,7 +27,7 @@ A note can hide a noise from its start until 100 ms after its end, while it ring
 
 A bar that's repeated within the tune has its own place in the humming, and hearing its twin doesn't count. Bar 1 of the Largo comes again as bar 5, but a note that's covered in bar 1 of both rounds is still a gap.
 
-Pausing, or leaving the tab, lets go of the wrapper, so a stiff one creaks a beat after you carry on.
+Pausing, or leaving the tab, lets go of the wrapper, so a stiff one creaks a beat after you carry on. Escape, or a click outside the pause card, carries on too.
 
 If the browser stops the sound during a recital or a demonstration, the game pauses just as the Pause button pauses it. It stays paused and silent until you choose, even if the browser gives the sound back first, and "Carry on" goes on from where the music stopped. If the sound is still withheld then, or is slow to start, no card comes up and no press counts until it's back, but you can pause or leave. The walk home never pauses.
 
@@ -49,6 +49,7 @@ A noise is judged at the moment when it sounds, which is a little after you pres
 
 - The speaker is sent each noise that the wrapper makes, and each early end of a rustle, and no others.
 - A press, a release or a pause is judged at the soonest moment that the speaker says it can sound. No move is judged earlier than that.
+- No press makes a noise or undoes any of the wrapper during a pause, or while the speaker says that its sound isn't running. That it says so at the right times is only tested.
 
 The proofs stop at the speaker and at the views. They don't say what comes out of the one, or what the others draw.
 
@@ -61,9 +62,10 @@ The proofs stop at the speaker and at the views. They don't say what comes out o
 - A demonstration sounds just its plan, however slowly the page is drawn.
 - The page judges the recital that it played, and hums the verdict's notes. Random gestures in all seven are compared with a plain model that sees only what the speaker was sent.
 - The real speaker plays what it's sent. The scripts in test/ record the built page through a stand-in for the audio device. They check where sounds and silences fall, the pitch and loudness of each violin note in 1968, the pitches of both hummers, the three noises, quick taps, pausing, leaving, the speaker's delay and the echo.
+- The game pauses when the browser stops the sound, and not for a slow start. A pause is silent even if the browser restarts the sound, and the rest of the recital then matches one that was never stopped. These stops are made by a script, on the stand-in and on Chromium's own audio clock. A real one, such as a phone call, hasn't been tried.
 - In each solo, any 10 ms that's said to hide a noise measures louder than that noise's average. A steady note that doesn't hide it measures quieter, over 100 ms. A crackle's single snaps are louder than its average. Noises that overlap are judged one at a time, but only one of each kind sounds at once, and a rustle and a creak together measure less than a steady firm note.
 - The violin and the humming are in tune, at every pitch that's played. The sound has been measured, but nobody has yet listened to it.
-- What's drawn, including the hearts. Which gestures count, and that no press does after the piece has ended. Pausing, held keys and saving.
+- What's drawn, including the hearts. Which gestures count, and that no press does after the piece has ended. Pausing, the 500 ms after it, held keys and saving.
 
 ## The code
 
