@@ -17,7 +17,9 @@ The music comes down the window as stained glass, and each note sounds as it cro
 - **A stiff wrapper creaks** one beat after you let go. A ring shows where that would fall.
 - **Spend different notes each time round.** A heart marks the last chance to hear one.
 
-"Show me how" plays a recital perfectly. Sitting through a solo opens the next, however it went, and you needn't stay for the applause. The browser keeps each year's best window, going first by the toffee, then the notes, then the heads.
+"Show me how" plays a recital perfectly. Sitting through a solo opens the next, however it went, and you needn't stay for the applause. The browser keeps each year's best window, going first by the toffee, then the notes, then the heads, and then preferring an evening that was played straight through to a retaken one.
+
+On the walk home, "Look back" shows where you slipped and why. Choose a slip or a move there, and "Take it from here" plays the evening again from just before it.
 
 ## Its rules
 
@@ -27,13 +29,33 @@ A note can hide a noise from its start until 100 ms after its end, while it ring
 
 A bar that's repeated within the tune has its own place in the humming, and hearing its twin doesn't count. Bar 1 of the Largo comes again as bar 5, but a note that's covered in bar 1 of both rounds is still a gap.
 
-Pausing, or leaving the tab, lets go of the wrapper, so a stiff one creaks a beat after you carry on. Escape, or a click outside the pause card, carries on too.
+Pausing, or leaving the tab, lets go of the wrapper, so a stiff one creaks a beat after you carry on. Escape carries on too, but a click outside the pause card doesn't.
 
 If the browser stops the sound during a recital or a demonstration, the game pauses just as the Pause button pauses it. It stays paused and silent until you choose, even if the browser gives the sound back first, and "Carry on" goes on from where the music stopped. If the sound is still withheld then, or is slow to start, no card comes up and no press counts until it's back, but you can pause or leave. The walk home never pauses.
 
 For the first 500 ms after a pause ends, a press of the mouse or a finger on the picture is ignored, however long it's held, since it could be half of a double click. That time is on the recital's clock. The space bar counts as soon as the sound is back, and the buttons work throughout.
 
 A noise is judged at the moment when it sounds, which is a little after you press. With a slow speaker, the mark above the line moves up to show where that will be, if the browser reports the delay.
+
+### Looking back
+
+"Look back" shows the solo as glass, round by round, with each noise where it sounded. It marks the noises that turned heads and every playing of a lost note, says what's left of an unopened wrapper, and lists the slips.
+
+- A noise that turned heads is dated at its first unhidden moment. It had "no cover" if it was never hidden. If it began hidden, it "ran over" by the time from that moment to its end. Otherwise it was "early" by the time until it was first hidden.
+- A lost note is dated when its last playing was first covered, and that noise caused it. Notes are numbered from 1, in the order that they're hummed.
+- Slips go in order of time. In a tie, turned heads come first, and other ties go to the earlier move.
+- The opening hush belongs to the first round, and the closing hush to the last.
+
+### Retakes
+
+A move is a press that made a noise, with its release and any creak. "Take it from here" drops the chosen move and all later ones, which then count for nothing. A demonstration can't be retaken.
+
+- The music starts 3 s before the dropped move's press, or at 0 if that's later, even partway through a note or a noise. The kept moves play themselves, and no pause or interruption alters them.
+- A press is ignored, however long it's held, if it comes before the music starts or before the last kept move is let go. The mouse or a finger also waits 500 ms from the music's start.
+- The walk home judges the whole evening, and counts its retakes. "Start again" and "Try again" begin a fresh evening.
+- The album marks a window that came from a retaken evening. Windows that were saved before there were retakes count as straight through.
+
+## What's proved, and what's tested
 
 **Proved,** for any music and any noises (unless their times overflow a 64-bit number):
 
