@@ -124,7 +124,7 @@ test "a pause in one recital costs no presses in the next" {
   expect Speaker.noises.size == 1
 }
 
-test "a double click outside the card carries on, and makes no noise" {
+test "clicks outside the card leave it up and make no noise, and Escape still carries on" {
   tab = begin_first_recital()
   play_to(2400)
   tab.point_at(css("#chapel"), 0.0, 100.0)
@@ -134,5 +134,7 @@ test "a double click outside the card carries on, and makes no noise" {
     tab.pointer_up()
   }
 
+  expect Speaker.is_paused and tab.is_visible("The bow waits")
+  tab.press("escape")
   expect not Speaker.is_paused and Speaker.noises.is_empty()
 }

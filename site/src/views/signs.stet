@@ -31,7 +31,7 @@ pub view Signs() {
     </button>
   </header>
   if evening.is_paused {
-    <dialog.Dialog
+    <dialog.AlertDialog
       class="printed light"
       aria-label="Paused"
       on.close={evening.resume()}
@@ -43,6 +43,6 @@ pub view Signs() {
         <button on.click={evening.begin()}>"Start again"</button>
         <button class="primary" autofocus on.click={evening.resume()}>"Carry on"</button>
       </div>
-    </dialog.Dialog>
+    </dialog.AlertDialog>
   }
 }
