@@ -36,7 +36,7 @@ test "the page says what the wrapper needs next, and shows how far a peel has go
   play_to(7500)
   expect tab.is_visible("Let go")
   tab.key_up("space")
-  expect tab.is_visible("Hold to peel, under any broad pane")
+  expect tab.is_visible("Hold to peel, under a middling or broad pane")
 
   // Finding the edge takes 150 ms, which leaves 900 of the 4500 that the peel needs.
   hold(tab, 10_500, 11_550)

@@ -89,6 +89,13 @@ test "a stiff wrapper creaks where its ring was, which costs that note too" {
   expect tab.count(css(".pane.clear")) == 2
 }
 
+test "the hint for a creak says that a middling pane will do" {
+  tab = begin_stiff_recital()
+  play_to(3100)
+  tab.key_down("space")
+  expect tab.is_visible("Let go when the ring is on a middling or broad pane")
+}
+
 test "holding a stiff wrapper to the end doesn't escape its creak" {
   tab = begin_stiff_recital()
   play_to(3100)

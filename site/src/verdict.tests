@@ -69,6 +69,7 @@ test "the heads and the humming follow from what the speaker was sent" {
   expect tab.is_visible(match times {
     0 => "Nobody turned round"
     1 => "Heads turned once"
+    2 => "Heads turned twice"
     else => "Heads turned {times} times"
   })
 }

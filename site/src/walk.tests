@@ -45,7 +45,7 @@ test "trying again starts with a fresh toffee and a clean record" {
   hold(tab, 500, 550)
   hold(tab, 1500, 1550)
   play_to_the_end()
-  expect tab.is_visible("Heads turned 2 times")
+  expect tab.is_visible("Heads turned twice")
   tab.click("Try again")
   expect tab.is_visible("Tap to twist, under the broadest panes")
   hold(tab, 500, 550)

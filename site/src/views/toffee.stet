@@ -76,13 +76,13 @@ fn prompt() -> Text {
   }
 
   if is_step_over {
-    return if hand.wrapper.is_stiff { "Let go when the ring is on a broad pane" } else { "Let go" }
+    return if hand.wrapper.is_stiff { "Let go when the ring is on a middling or broad pane" } else { "Let go" }
   }
 
   if hand.step() == :twist {
     "Tap to twist, under the broadest panes"
   } else {
-    "Hold to peel, under any broad pane"
+    "Hold to peel, under a middling or broad pane"
   }
 }
 

@@ -41,6 +41,7 @@ view Verdict() {
         match @outcome.times_noticed {
           0 => "Nobody turned round"
           1 => "Heads turned once"
+          2 => "Heads turned twice"
           else => "Heads turned {@outcome.times_noticed} times"
         }
       </Aim>
