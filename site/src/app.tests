@@ -1,5 +1,7 @@
 import test_tabs { css, open_tab }
-import ./helpers { FakeSpeaker, begin_first_recital, begin_recital_of, hold, play_to }
+import ./helpers {
+  FakeSpeaker, begin_first_recital, begin_recital_of, hold, play_to, play_to_the_end,
+}
 import ./rules/listening { Noise }
 
 with test_tabs, Speaker = FakeSpeaker {}
@@ -145,6 +147,29 @@ test "a phone shows the whole of the broadest pane, and of the wrapper's steps" 
   for target in [".pane.lit", ".next-move ol"] {
     box = tab.bounding_box(css(target))
     expect box.x >= 0.0 and box.x + box.width <= 360.0 and box.y + box.height <= 640.0
+  }
+}
+
+test "an upright phone shows the whole breadth of you and Gran" {
+  set_time_limit(120s)
+  tab = begin_recital_of(1985)
+  tab.resize(360, 800)
+  for target in [".gran", ".you"] {
+    box = tab.bounding_box(css(target))
+    expect box.x >= 0.0 and box.x + box.width <= 360.0
+  }
+}
+
+test "you look your age, in the pew and on the way home" {
+  tab = begin_first_recital()
+  for number, look in ["child", "child", "young", "young", "grown", "graying", "graying"] {
+    if number > 0 {
+      for button in ["The years pass", "Begin"] { tab.click(button) }
+    }
+
+    expect tab.count(css("#chapel .you.{look}")) == 1
+    play_to_the_end()
+    expect tab.count(css(".you.{look}")) == 1
   }
 }
 

@@ -6,8 +6,17 @@
 .blush { fill: #e0554d; opacity: 0.25; transition: opacity 0.4s }
 .blush.hot { opacity: 0.95 }
 
-.duffel { fill: #2f4a78 }
-.mop { fill: #55301c }
+.child { --coat: #2f4a78; --hair: #55301c }
+.young { --coat: #3d6650; --hair: #4a2918 }
+.grown { --coat: #70563f; --hair: #3f2618 }
+.graying { --coat: #4b4d5c; --hair: #655650 }
+.you:not(.child) .blush:not(.hot) { opacity: 0 }
+
+.overcoat { fill: var(--coat) }
+.lapel { fill: #00000040 }
+.mop { fill: var(--hair) }
+.temple { fill: #b9b3b8 }
+.wrinkles { fill: none; stroke: #b27d5c; stroke-width: 1.5; stroke-linecap: round }
 .scarf { fill: #d39a35 }
 
 .best-coat { fill: #6a3560 }

@@ -1,7 +1,7 @@
 .star { fill: #e8e6ff; opacity: 0.7 }
 .hills { fill: #262650 }
 .house { fill: #17162f }
-.snow { stroke: #8d90bd; stroke-width: 4; stroke-linecap: round }
+.snow { fill: #8d90bd }
 .pane { fill: #222348 }
 .pane.warm { fill: #e9ae55 }
 .pavement { fill: #565885 }

@@ -44,7 +44,7 @@ view House(look: Int) {
   live eaves = -64 - look % 2 * 14
 
   <path class="house" d="M 0 0 V {@eaves} l 14 -26 h 8 v -16 h 14 v 16 h 80 l 15 26 V 0 Z"/>
-  <path class="snow" d="M 38 {@eaves - 26} h 78"/>
+  <path class="snow" d="M 14 {@eaves - 26} h 8 v 6 h -11.2 z m 22 0 h 80 l 3.4 6 H 36 z"/>
   for pane in 0..3 {
     <rect
       class="pane"
@@ -59,7 +59,7 @@ view House(look: Int) {
 
 pub view Walkers(age: Int, is_alone: Bool, is_humming: Bool) {
   <g transform="translate({if is_alone { 0 } else { -26 }} 612) scale({0.6 * growth(age)})">
-    <Walking><You/></Walking>
+    <Walking><You age={age}/></Walking>
   </g>
   if not is_alone {
     <g transform="translate(28 612) scale({0.58 - 0.07 * stoop(age)}) skewX({-6.0 * stoop(age)})">

@@ -19,12 +19,12 @@
 }
 
 .eaten {
-  --toward: 140px;
+  --toward: 120px;
   transform: translateX(var(--toward)) scale(0.2);
   opacity: 0;
   transition: transform 0.7s 0.5s, opacity 0.2s 1s;
 }
-.eaten.yours { --toward: -140px }
+.eaten.yours { --toward: -120px }
 .eaten .wrapper { transform: translateY(40px); opacity: 0; transition: all 0.4s }
 
 .next-move {
@@ -39,7 +39,7 @@
   text-align: center;
   pointer-events: none;
 }
-p { margin: 0 }
+p { margin: 0 0.5em; text-wrap: balance }
 ol { display: flex; justify-content: center; gap: 0.3em; margin: 0; padding: 0; list-style: none }
 li {
   width: 2.7em;
