@@ -3,8 +3,8 @@ import storage
 import ./rules/album { Album, Memory }
 import ./rules/outcome { judge }
 import ./rules/programme { Recital, recitals }
-import ./rules/rehearsal { Hold, perfect_plan, perform_until }
-import ./rules/unwrapping { Unwrapping }
+import ./rules/rehearsal { perfect_plan, perform_until }
+import ./rules/unwrapping { Hold, Unwrapping }
 import ./sound/speaker { Cue, Reading, Speaker }
 import ./sound/voices { Hummer }
 

@@ -1,7 +1,7 @@
 import ./listening { Noise, disturbances, humming }
 import ./outcome { judge }
-import ./rehearsal { Hold, perfect_plan, perform }
-import ./unwrapping { Unwrapping }
+import ./rehearsal { perfect_plan, perform }
+import ./unwrapping { Hold, Unwrapping }
 
 fn plan_for(recital: Recital) -> List<Hold> {
   perfect_plan(recital.piece, recital.wrapper) else panic("no plan for {recital.title}")

@@ -2,7 +2,7 @@
 import ./listening { Noise, disturbances, humming }
 import ./music { Piece }
 import ./outcome { judge }
-import ./unwrapping { Unwrapping, Wrapper }
+import ./unwrapping { Hold, Unwrapping, Wrapper }
 
 // A plan has to work when all of it is this much early or late. Each peel also gets this long to
 // spare, in all, so holds that are cut short soon add up to a wrapped toffee.
@@ -12,8 +12,6 @@ const tap_ms = 60
 
 // How long a plan may keep hold of a stiff wrapper, waiting for cover for its creak.
 const longest_wait_beats = 4
-
-pub data Hold { from: Int, to: Int }
 
 pub fn perform(piece: Piece, wrapper: Wrapper, plan: [Hold]) -> Unwrapping {
   var hand = Unwrapping(wrapper, piece.beat)

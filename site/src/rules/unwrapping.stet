@@ -20,6 +20,9 @@ pub data Wrapper { steps: List<Step>, is_stiff: Bool = false }
 
 pub type Grip = loose | twisting | peeling(rustle: Noise)
 
+// A press and its release.
+pub data Hold { from: Int, to: Int }
+
 // What letting go does to the sound: it may stop a rustle, and it may bring on a creak.
 pub data Release { rustle_end: Int? = none, creak: Noise? = none }
 
@@ -32,6 +35,9 @@ pub type Unwrapping {
   peeled_ms: Int = 0,
   // Every noise but a rustle that's still being held.
   settled: List<Noise> = [],
+  // The holds that made a noise. One that began at `pressed_at` joins them when it's let go.
+  pub readonly moves: List<Hold> = [],
+  pressed_at: Int = 0,
 }
   claim 0 <= @steps_done <= @wrapper.steps.size
   // No twist comes undone without its crackle.
@@ -81,6 +87,23 @@ pub fn Unwrapping.noises(self, now: Int) -> List<Noise> {
 
   :peeling(rustle) = @grip else return @settled
   @settled + [cut_short(rustle, now)]
+}
+
+// Each move has one noise, and then a creak if the wrapper is stiff.
+pub fn Unwrapping.noises_per_move(self) -> Int {
+  if @wrapper.is_stiff { 2 } else { 1 }
+}
+
+// Which of the moves made the noise at this index.
+pub fn Unwrapping.move_behind(self, index: Int) -> Int { index / @noises_per_move() }
+
+pub fn Unwrapping.twists_left(self) -> Int {
+  @wrapper.steps[@steps_done..].count(step => step == :twist)
+}
+
+pub fn Unwrapping.peeling_left(self) -> Int {
+  @wrapper.steps[@steps_done..].sum(step => if step is :peel(ms) { Int(ms) } else { 0 })
+    - @peeled_ms
 }
 
 // How much of the present step has been peeled, from 0 to 1.
@@ -133,6 +156,7 @@ pub fn Unwrapping.press(edit self, time: Int) -> Noise? {
       if time < @next_twist_at { return none }
       crackle = Noise { kind: :crackle, start: time, end: time + crackle_ms }
       @grip = :twisting
+      @pressed_at = time
       @steps_done += 1
       @next_twist_at = time + regrip_ms
       @settled.push(crackle)
@@ -141,6 +165,7 @@ pub fn Unwrapping.press(edit self, time: Int) -> Noise? {
     :peel(whole) => {
       rustle = Noise { kind: :rustle, start: time, end: time + find_edge_ms + whole - @peeled_ms }
       @grip = :peeling(rustle)
+      @pressed_at = time
       rustle
     }
   }
@@ -169,6 +194,7 @@ pub fn Unwrapping.let_go(edit self, time: Int) -> Release {
   if @grip == :loose { return Release {} }
   rustle_end = @stop_peeling(time)
   @grip = :loose
+  @moves.push(Hold { from: @pressed_at, to: time })
   if not @wrapper.is_stiff { return Release { rustle_end } }
 
   creak = Noise { kind: :creak, start: time + @beat, end: time + @beat + creak_ms }

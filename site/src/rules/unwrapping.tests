@@ -59,3 +59,25 @@ test "the noises that are judged are the ones that were handed out" (
   rustled = sounded.filter(noise => noise.kind == :rustle).sum(noise => noise.end - noise.start)
   expect not hand.is_open() or rustled >= 1300
 }
+
+test "a move is a press that made a noise, with its release and any creak" {
+  is_stiff = each(false, true)
+  var hand = toffee([:twist, :twist, :peel(300)], is_stiff: is_stiff)
+
+  // The second press is too soon after the first, and the last finds the toffee open.
+  for (from, to) in [(0, 50), (200, 250), (450, 900), (1000, 3000), (4000, 4050)] {
+    _ = hand.press(from)
+    _ = hand.let_go(to)
+  }
+
+  expect hand.moves.map(move => (move.from, move.to)) == [(0, 50), (450, 900), (1000, 3000)]
+  makers = List.filled_by(hand.noises(5000).size, index => hand.move_behind(index))
+  expect makers == (if is_stiff { [0, 0, 1, 1, 2, 2][..] } else { [0, 1, 2][..] })
+}
+
+test "what's left takes in every later step" {
+  var hand = toffee([:peel(900), :twist, :peel(400), :twist])
+  _ = hand.press(0)
+  _ = hand.let_go(400)
+  expect hand.peeling_left() == 1050 and hand.twists_left() == 2
+}
