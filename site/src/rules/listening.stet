@@ -49,6 +49,17 @@ pub fn noticed_at(notes: [Note], noise: Noise) -> Int? {
   none
 }
 
+// The first moment at which this noise is hidden, or none if it never is.
+pub fn first_hidden_at(notes: [Note], noise: Noise) -> Int? {
+  var first = noise.end
+  for note in notes {
+    time = max(noise.start, note.start)
+    if hides(note, noise.kind, time) { first = min(first, time) }
+  }
+
+  if first < noise.end { first } else { none }
+}
+
 // The moments at which heads turn, one for each noise that's noticed.
 pub fn disturbances(notes: [Note], noises: [Noise]) -> List<Int> {
   claim result.is_empty() == every noise in noises {
