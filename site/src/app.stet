@@ -5,6 +5,7 @@ import ./rules/rehearsal { perfect_plan, perform_until }
 import ./rules/unwrapping { Unwrapping }
 import ./sound/speaker { Speaker }
 import ./sound/web_speaker { WebSpeaker }
+import ./views/look_back { LookBackScene }
 import ./views/programme_card { ProgrammeCard }
 import ./views/recital { RecitalScene }
 import ./views/walk { WalkScene }
@@ -27,6 +28,7 @@ claim never uses evening.let_go except [evening.let_go_now, evening.demonstrate]
 
 fn hear_key_down(event: KeyEvent) {
   ignore_repeat(event)
+  if evening.scene == :looking_back and event.key == "Escape" { evening.walk_on() }
   if not evening.is_under_way { return }
   match event.key {
     " " if not evening.is_demonstration => if not event.repeat { evening.press(:space_bar) }
@@ -51,6 +53,7 @@ view Page() {
       :years => <YearsScene/>
       :seated | :playing => <RecitalScene/>
       :walking => <WalkScene/>
+      :looking_back => <LookBackScene/>
     }
     if evening.scene == :seated { <ProgrammeCard/> }
   </main>

@@ -15,7 +15,7 @@ const applause_ms = 2600
 // A pause may be ended by a double click, whose second half lands on the picture.
 const double_click_ms = 500
 
-pub type Scene = years | seated | playing | walking
+pub type Scene = years | seated | playing | walking | looking_back
 
 // What's pressing on the wrapper. Only the same key or finger can let go of it.
 pub type Holder = space_bar | pointer(id: Int)
@@ -42,6 +42,7 @@ pub live piece = @recital.piece
 pub live reach = @now + @lag
 pub live noises = @hand.noises(@reach)
 pub live is_eaten = @hand.is_open() and @hand.grip == :loose
+pub live all_noises = @toffee.noises(@piece.end)
 pub live outcome = judge(@piece, @toffee)
 live is_solo_over = @now >= @piece.end
 live hush_end = @piece.end + closing_hush_ms
@@ -96,6 +97,11 @@ pub fn hum() {
   hummer: Hummer = if @recital.is_alone { :you } else { :gran }
   enter(:walking, @outcome.hummed.map(tone => Cue.hummed(tone, hummer)))
 }
+
+// She hums on meanwhile.
+pub fn look_back() { @scene = :looking_back }
+
+pub fn walk_on() { @scene = :walking }
 
 fn enter(next: Scene, cues: [Cue]) {
   @is_soundless = not Speaker.begin(cues)

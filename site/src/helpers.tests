@@ -85,6 +85,13 @@ pub fn hold(tab: BrowserTab, from: Int, to: Int) {
 // Every recital and its applause are over within a minute.
 pub fn play_to_the_end() { play_to(60_000) }
 
+pub fn finish_and_look_back(tab: BrowserTab, holds: [(Int, Int)]) {
+  for (from, to) in holds { hold(tab, from, to) }
+
+  play_to_the_end()
+  tab.click("Look back")
+}
+
 // A perfect way through the first recital, worked out by hand from its score.
 pub const first_recital_holds = [
   (4500, 4550),

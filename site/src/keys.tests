@@ -17,6 +17,8 @@ const routes: List<Text> = [
   "Take your seat, Show me how, My turn",
   "Take your seat, Begin, listen, The years pass",
   "Take your seat, Begin, listen, All years",
+  "Take your seat, Begin, listen, Look back",
+  "Take your seat, Begin, listen, Look back, The walk home",
 ]
 
 fn screen_after(route: Str, key: Str, repeats: Int) -> Text {

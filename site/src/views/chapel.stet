@@ -17,6 +17,14 @@ pub view Chapel() {
   </Layer>
 }
 
+pub view BareWall() {
+  <Layer aria-hidden="true">
+    <Materials/>
+    <rect fill="url(#masonry)" opacity="0.55" x="-2000" y="-600" width="4000" height="1500"/>
+    <rect fill="url(#gloom)" x="-2000" y="-600" width="4000" height="1500"/>
+  </Layer>
+}
+
 view Materials() {
   <defs>
     <pattern id="masonry" width="220" height="104" patternUnits="userSpaceOnUse">

@@ -39,8 +39,9 @@ pub view EastWindow(children: view()) {
   </g>
 }
 
-pub view Pane(note: Note, is_lit: Bool = false, is_clear: Bool = false, is_precious: Bool = false) {
-  live height = F64(note.end - note.start) * pixels_per_ms
+// `pace` is how tall a millisecond is.
+pub view Pane(note: Note, pace: F64 = pixels_per_ms, is_lit: Bool = false, is_clear: Bool = false, is_precious: Bool = false) {
+  live height = F64(note.end - note.start) * pace
   live width = breadth(note.loudness)
 
   <g class="pane" class.lit={is_lit} class.clear={is_clear} style.--hue={hue_of(note.pitch)}>
@@ -72,6 +73,6 @@ view Light(column: Int, height: F64) {
   </g>
 }
 
-view Heart() {
+pub view Heart() {
   <path class="heart" d="M 0 13 C -24 -2 -10 -21 0 -8 C 10 -21 24 -2 0 13 Z"/>
 }

@@ -7,7 +7,7 @@ import ./glass { breadth, pixels_per_ms, y_at }
 
 const zigzag_ms = 40
 
-fn width_of(kind: NoiseKind) -> F64 { breadth(kind.cover) - 24.0 }
+pub fn width_of(kind: NoiseKind) -> F64 { breadth(kind.cover) - 24.0 }
 
 pub view NoiseMarks() {
   for index, noise in evening.noises key index {

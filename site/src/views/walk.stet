@@ -56,6 +56,7 @@ view Verdict() {
 view Choices() {
   <div class="choices">
     <button on.click={evening.hum()}>"Hum it again"</button>
+    <button on.click={evening.look_back()}>"Look back"</button>
     if evening.is_demonstration {
       <button class="primary" on.click={evening.take_seat(evening.number)}>"My turn"</button>
     } else if evening.recital.is_alone {

@@ -1,0 +1,54 @@
+import test_tabs { css }
+import ./helpers {
+  FakeSpeaker, begin_first_recital, begin_recital_of, finish_and_look_back, hold, play_to,
+}
+import ./sound/speaker { Speaker }
+
+with test_tabs, Speaker = FakeSpeaker {}
+
+const clumsy_holds = [(4200, 4250), (6000, 6050), (25_400, 25_800)]
+
+test "the glass shows each noise in its round, and marks a lost note in every round" {
+  tab = begin_first_recital()
+  finish_and_look_back(tab, clumsy_holds + [(27_900, 28_200)])
+  for (round, crackles, rustles, noticed) in [(1, 2, 0, 2), (2, 0, 2, 1)] {
+    within = ".round:nth-of-type({round})"
+    expect tab.count(css("{within} .pane")) == 22
+    expect tab.count(css("{within} .noise.crackle")) == crackles
+    expect tab.count(css("{within} .noise.rustle")) == rustles
+    expect tab.count(css("{within} .noise.noticed")) == noticed
+    expect tab.texts(css("{within} .lost")) == ["4"]
+  }
+}
+
+test "a noise is drawn just where it sounded on its pane" {
+  tab = begin_first_recital()
+
+  // The note lasts from 4240 to 5480, so this begins a quarter of the way up.
+  finish_and_look_back(tab, [(4550, 4600)])
+  pane = tab.bounding_box(css(".pane.clear .light-0 .facet"))
+  noise = tab.bounding_box(css(".noise rect"))
+  middle = (pane.y + pane.height - noise.y - noise.height / 2.0) / pane.height
+  expect (4240.0 + 1240.0 * middle).round() == 4640.0
+}
+
+test "noises in either hush are shown, and one that crosses into the next round is in both" {
+  tab = begin_recital_of(1985)
+  for (from, to) in [(0, 50), (500, 550), (18_500, 19_500)] { hold(tab, from, to) }
+
+  play_to(51_000)
+  tab.key_down("space")
+  play_to(51_450)
+  tab.key_up("space")
+  finish_and_look_back(tab, [])
+  expect [1, 2, 3].map(round => tab.count(css(".round:nth-of-type({round}) .noise"))) == [5, 2, 2]
+}
+
+test "the button or Escape goes back to the same walk home" {
+  tab = begin_first_recital()
+  finish_and_look_back(tab, clumsy_holds)
+  if each(true, false) { tab.click("The walk home") } else { tab.press("escape") }
+
+  expect tab.texts(css(".verdict li"))
+    == ["Toffee still wrapped", "Heads turned 3 times", "She hums 21 of 22 notes"]
+}
