@@ -39,15 +39,18 @@ main { position: fixed; inset: 0; overflow: hidden; background: var(--night); co
 
 .choices { display: flex; flex-wrap: wrap; justify-content: center; gap: 0.5rem }
 
+.printed {
+  border-radius: 4px;
+  background: var(--cream);
+  box-shadow: inset 0 0 0 7px var(--cream), inset 0 0 0 8px #b99c62, 0 1rem 4rem #000;
+  color: #2a1c1a;
+}
+
 dialog.printed {
   width: min(36rem, 100vw - 1.2rem);
   max-width: none;
   padding: clamp(1.1rem, 4vw, 2.2rem);
   border: none;
-  border-radius: 4px;
-  background: var(--cream);
-  box-shadow: inset 0 0 0 7px var(--cream), inset 0 0 0 8px #b99c62, 0 1rem 4rem #000;
-  color: #2a1c1a;
   font-size: min(17px, 4vw);
   line-height: 1.35;
   text-align: center;

@@ -22,7 +22,7 @@ pub type Holder = space_bar | pointer(id: Int)
 
 pub var scene = Scene.years
 pub var number = 0
-var toffee = fresh_toffee(0)
+pub var toffee = fresh_toffee(0)
 pub var is_paused = false
 pub var is_soundless = false
 var holder: Holder? = none

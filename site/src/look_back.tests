@@ -52,3 +52,35 @@ test "the button or Escape goes back to the same walk home" {
   expect tab.texts(css(".verdict li"))
     == ["Toffee still wrapped", "Heads turned 3 times", "She hums 21 of 22 notes"]
 }
+
+test "the slips are listed in order, with what's left of the wrapper" {
+  tab = begin_first_recital()
+  finish_and_look_back(tab, clumsy_holds)
+  expect tab.texts(css(".slips li")) == [
+    "A crackle was early by 40 ms round 1, 4.2 s",
+    "A crackle had no cover round 1, 6.0 s",
+    "A rustle had no cover round 2, 25.4 s",
+    "Note 4 was lost round 2, 25.4 s",
+  ]
+  expect tab.is_visible("4 slips") and tab.texts(css(".lost")) == ["4", "4"]
+  expect tab.texts(css(".left")) == ["Left to unwrap: 4.25 s of peeling and one twist."]
+}
+
+test "sitting still leaves no noises, no slips and the whole wrapper" {
+  (year, left) =
+    each((1968, "4.5 s of peeling and three twists"), (1977, "11.0 s of peeling and one twist"))
+  tab = begin_recital_of(year)
+  finish_and_look_back(tab, [])
+  expect tab.is_visible("No slips") and tab.count(css(".noise, .lost, .slips li")) == 0
+  expect tab.texts(css(".left")) == ["The whole wrapper is left: {left}."]
+}
+
+test "a demonstration can be looked back on" {
+  tab = begin_recital_of(2005)
+  for button in ["Pause", "Programme", "Show me how"] { tab.click(button) }
+
+  sounded = Speaker.noises.size
+  finish_and_look_back(tab, [])
+  expect sounded >= 12 and tab.count(css(".noise")) == sounded
+  expect tab.is_visible("No slips") and tab.count(css(".noticed, .lost, .left")) == 0
+}

@@ -31,6 +31,50 @@ fn clean_places(notes: [Note], noises: [Noise]) -> List<Int> {
   places.sorted()
 }
 
+fn is_hidden(noise: Noise, notes: [Note], time: Int) -> Bool {
+  not turns_heads(Noise { ..noise, start: time, end: time + 1 }, notes)
+}
+
+// Goes through the evening by the millisecond, so the slips need no sorting.
+fn slips_in(notes: [Note], noises: [Noise]) -> List<(Text, Int)> {
+  hummed = clean_places(notes, noises)
+  var lost = notes.filter(note => {
+    not hummed.has(note.place)
+      and not notes.any(it => it.place == note.place and it.start > note.start)
+  })
+
+  var found = List<(Text, Int)>(), noticed = List<Int>()
+  for time in 0..60_000 {
+    for index, noise in noises {
+      if not (noise.start <= time < noise.end) or noticed.has(index) { continue }
+      if is_hidden(noise, notes, time) { continue }
+      noticed.push(index)
+      found.push(("A {noise.kind.name} {reason_for(noise, notes, time)}", time))
+    }
+
+    if not noises.any(noise => noise.start <= time < noise.end) { continue }
+    index = lost.find_where(note => note.start <= time < note.end) else continue
+    found.push(("Note {lost.remove(index).place + 1} was lost", time))
+  }
+
+  found
+}
+
+fn reason_for(noise: Noise, notes: [Note], noticed: Int) -> Text {
+  if noticed > noise.start { return "ran over by {noise.end - noticed} ms" }
+  for time in noticed..noise.end {
+    if is_hidden(noise, notes, time) { return "was early by {time - noticed} ms" }
+  }
+
+  "had no cover"
+}
+
+fn read_slip(line: Str) -> (Text, Int)? {
+  (what, when) = line.cut_text(" round ")
+  seconds = try (try (try when).cut_text(", ").1).strip_suffix(" s")?.to_float()
+  (what, try (seconds * 1000.0).round().to_int())
+}
+
 fn fumble(tab: BrowserTab, seed: u64) {
   var chance = random.new(seed)
   for _ in 0..2 {
@@ -44,7 +88,7 @@ fn fumble(tab: BrowserTab, seed: u64) {
   }
 }
 
-test "the heads and the humming follow from what the speaker was sent" {
+test "the heads, the humming and the slips follow from what the speaker was sent" {
   set_time_limit(120s)
   recital = recitals[each(0..recitals.size)]
   Speaker.lag = each(0, 25, 200)
@@ -72,4 +116,9 @@ test "the heads and the humming follow from what the speaker was sent" {
     2 => "Heads turned twice"
     else => "Heads turned {times} times"
   })
+
+  tab.click("Look back")
+  listed = tab.texts(css(".slips li"))
+  expect listed.size == times + recital.piece.tune.size - hummed.size
+  expect listed.filter_map(line => read_slip(line)) == slips_in(notes, noises)
 }

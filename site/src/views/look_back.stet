@@ -1,6 +1,7 @@
 // Looking back on an evening: its glass, and a card that says what went wrong.
 import icons { Icon }
 import ../evening
+import ../rules/slips { Slip, slips }
 import ./chapel { BareWall }
 import ./lancets { LancetKey, Lancets }
 
@@ -15,5 +16,64 @@ pub view LookBackScene() {
       </button>
     </header>
     <figure><Lancets/><LancetKey/></figure>
+    <section class="printed light" aria-label="What happened">
+      <div class="pages">
+        <Slips/>
+        if not evening.toffee.is_open() { <p class="left">{what_is_left()}</p> }
+      </div>
+    </section>
   </div>
+}
+
+view Slips() {
+  live found = slips(evening.piece, evening.all_noises)
+
+  <h3>
+    if @found.is_empty() { "No slips" } else { {@found.size.with_noun("slip", "slips")} }
+  </h3>
+  <ol class="slips">
+    for index, slip in @found key index {
+      <li><Entry what={describe(slip)} time={slip.time}/></li>
+    }
+  </ol>
+}
+
+view Entry(what: Str, time: Int) {
+  <span class="entry">
+    "{what} " <small>"round {evening.piece.round_at(time)}, {in_seconds(time)}"</small>
+  </span>
+}
+
+fn describe(slip: Slip) -> Text {
+  kind = evening.all_noises[slip.cause].kind.name
+  match slip.harm {
+    :heads_turned(:no_cover) => "A {kind} had no cover"
+    :heads_turned(:ran_over(ms)) => "A {kind} ran over by {ms} ms"
+    :heads_turned(:early(ms)) => "A {kind} was early by {ms} ms"
+    :note_lost(place) => "Note {place + 1} was lost"
+  }
+}
+
+// It's exact, and has no more decimals than it needs, but at least one.
+fn in_seconds(ms: Int) -> Text {
+  decimals = if ms % 100 == 0 { 1 } else if ms % 10 == 0 { 2 } else { 3 }
+  "{(F64(ms) / 1000.0).to_fixed(decimals)} s"
+}
+
+expect [0, 6000, 4250, 30_001].map(in_seconds) == ["0.0 s", "6.0 s", "4.25 s", "30.001 s"]
+
+const numbers: List<Text> = ["no", "one", "two", "three", "four", "five", "six"]
+
+fn what_is_left() -> Text {
+  toffee = evening.toffee
+  (peeling, twists) = (toffee.peeling_left(), toffee.twists_left())
+  var parts = List<Text>()
+  if peeling > 0 { parts.push("{in_seconds(peeling)} of peeling") }
+  if twists > 0 {
+    count = numbers.get(twists) else "{twists}"
+    parts.push(if twists == 1 { "{count} twist" } else { "{count} twists" })
+  }
+
+  is_whole = toffee.steps_done == 0 and toffee.peeled_share(evening.piece.end) == 0.0
+  "{if is_whole { "The whole wrapper is left" } else { "Left to unwrap" }}: {parts.join(" and ")}."
 }
