@@ -253,6 +253,6 @@ fn demonstrate(moves: [Hold]) {
 
 // Nothing changes the verdict once the solo is over, and you might not stay for the applause.
 fn remember() {
-  (year, memory) = (@recital.year(), Memory.of(@outcome))
+  (year, memory) = (@recital.year(), Memory.of(@outcome, false))
   if not @is_demonstration { @saved.change(it => it.remember(year, memory)) }
 }

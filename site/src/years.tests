@@ -146,3 +146,12 @@ test "an evening is kept just when its solo has ended, however and whenever you 
   years = open_tab("/").texts(css("nav button:not([disabled])")).join(", ")
   expect years == (if time < end { "1968 aged 7" } else { "1968 heads turned, 1972 aged 11" })
 }
+
+test "a window is marked only if it was saved as retaken" {
+  tab = open_tab("/")
+  (field, mark) = each(("", ""), (`,"is_retaken":false`, ""), (`,"is_retaken":true`, " retaken"))
+  memory = `{"is_unwrapped":false,"is_unnoticed":true,"kept":[0]` + field + "}"
+  tab.store(:local, "toffee-album", `{"by_year":[[1968,` + memory + "]]}")
+  tab.reload()
+  expect tab.texts(css("nav button:first-child")) == ["1968 no toffee{mark}"]
+}

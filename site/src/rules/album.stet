@@ -3,25 +3,34 @@ import json { Json }
 import ./outcome { Outcome }
 
 // `kept` lists the places in the tune that were hummed.
-pub data Memory is Json { is_unwrapped: Bool, is_unnoticed: Bool, kept: List<Int> }
+pub data Memory is Json {
+  is_unwrapped: Bool,
+  is_unnoticed: Bool,
+  kept: List<Int>,
+  is_retaken: Bool = false,
+}
 
 pub data Album is Json { by_year: Map<Int, Memory> = Map() }
 
-pub fn Memory.of(outcome: Outcome) -> Memory {
+pub fn Memory.of(outcome: Outcome, is_retaken: Bool) -> Memory {
   Memory {
     is_unwrapped: outcome.is_unwrapped,
     is_unnoticed: outcome.times_noticed == 0,
     kept: outcome.hummed.map(tone => tone.place),
+    is_retaken,
   }
 }
 
 // The toffee comes first, since sitting still is all that the other two aims take.
-fn Memory.merit(self) -> (Bool, Int, Bool) { (@is_unwrapped, @kept.size, @is_unnoticed) }
+fn Memory.merit(self) -> (Bool, Int, Bool, Bool) {
+  (@is_unwrapped, @kept.size, @is_unnoticed, not @is_retaken)
+}
 
 spec fn is_better(one: Memory, other: Memory) -> Bool {
   if one.is_unwrapped != other.is_unwrapped { return one.is_unwrapped }
   if one.kept.size != other.kept.size { return one.kept.size > other.kept.size }
-  one.is_unnoticed and not other.is_unnoticed
+  if one.is_unnoticed != other.is_unnoticed { return one.is_unnoticed }
+  other.is_retaken and not one.is_retaken
 }
 
 pub fn Album.remember(edit self, year: Int, memory: Memory) {
@@ -40,6 +49,19 @@ pub fn Album.remember(edit self, year: Int, memory: Memory) {
   claim every other, before in old @by_year {
     @by_year.get(other) is some(after)
       and (not before.is_unwrapped or (after.is_unwrapped and after.kept.size >= before.kept.size))
+  }
+
+  // No window ever gets worse, and one that's marked as retaken has gained something by it.
+  claim every other, before in old @by_year {
+    @by_year.get(other) is some(after) and not is_better(before, after)
+  }
+
+  claim every other, before in old @by_year {
+    if @by_year.get(other) is some(after) and after.is_retaken and not before.is_retaken {
+      (after.is_unwrapped and not before.is_unwrapped)
+        or after.kept.size > before.kept.size
+        or (after.is_unnoticed and not before.is_unnoticed)
+    }
   }
 
   if @by_year.get(year) is some(best) and best.merit() > memory.merit() { return }

@@ -24,6 +24,7 @@ nav {
 nav button {
   display: grid;
   gap: 0;
+  align-content: start;
   justify-items: center;
   width: min(12.5vw, 170 * var(--unit));
   padding: 0.3em;
@@ -34,6 +35,7 @@ nav button:enabled:hover svg { transform: scale(1.06) rotate(8deg) }
 svg { width: 90%; height: auto; margin-bottom: 0.3em; transition: transform 0.4s }
 b { color: var(--gold) }
 span { color: var(--faded); font-size: 0.85em; font-style: italic; white-space: nowrap }
+nav small { color: var(--faded); font-size: 0.65em; letter-spacing: 0.12em; line-height: 1; text-transform: uppercase }
 
 @media (max-aspect-ratio: 2/3) {
   nav button { width: 22vw }

@@ -59,6 +59,7 @@ view Year(recital: Recital, memory: Memory?) {
   <span>
     if memory is some(past) { {caption(past, recital)} } else { "aged {recital.age}" }
   </span>
+  if memory is some(past) and past.is_retaken { <small>" retaken"</small> }
 }
 
 fn caption(memory: Memory, recital: Recital) -> Text {
