@@ -22,9 +22,10 @@ claim never uses Unwrapping.let_go except [evening.let_go, perfect_plan, perform
 claim never uses Speaker.play except [evening.take_hold, evening.let_go]
 claim never uses Speaker.cut_short except [evening.let_go]
 
-// Each of their callers claims that its move isn't too early for the speaker to act on.
-claim never uses evening.take_hold except [evening.press, evening.demonstrate]
-claim never uses evening.let_go except [evening.let_go_now, evening.demonstrate]
+// Each of their callers claims that its move isn't too early for the speaker to act on, apart from
+// a retake, whose kept moves have the times that they had before.
+claim never uses evening.take_hold except [evening.press, evening.demonstrate, evening.retake]
+claim never uses evening.let_go except [evening.let_go_now, evening.demonstrate, evening.retake]
 
 fn hear_key_down(event: KeyEvent) {
   ignore_repeat(event)

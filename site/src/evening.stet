@@ -12,8 +12,11 @@ import ./sound/voices { Hummer }
 const closing_hush_ms = 1200
 const applause_ms = 2600
 
-// A pause may be ended by a double click, whose second half lands on the picture.
+// A double click may end a pause or begin a retake, and its second half lands on the picture.
 const double_click_ms = 500
+
+// A retake starts this long before the move that it drops.
+const run_up_ms = 3000
 
 pub type Scene = years | seated | playing | walking | looking_back
 
@@ -31,11 +34,17 @@ var pointer_counts_from = 0
 // In a demonstration the page plays the wrapper, and these are its moves.
 var plan: List<Hold>? = none
 
+// A retake's music starts partway through, and the page plays the moves that it keeps.
+pub var retakes = 0
+var music_start = 0
+var kept: List<Hold> = []
+
 // The moment that's being heard, and how much later than that a noise made now would sound.
 pub var now = 0
 var lag = 0
 
 pub live is_demonstration = @plan is not none
+pub live is_replaying = @kept.any(move => @reach < move.to)
 pub live is_under_way = @scene == :playing and not @is_paused
 pub live recital = recitals[@number]
 pub live piece = @recital.piece
@@ -47,9 +56,10 @@ pub live outcome = judge(@piece, @toffee)
 live is_solo_over = @now >= @piece.end
 live hush_end = @piece.end + closing_hush_ms
 
-// The toffee as it's drawn. A demonstration's moves are made ahead, and shown as their times come.
+// The toffee as it's drawn. The page's own moves are made ahead, and shown as their times come.
 pub live hand = match @plan {
   some(moves) => perform_until(@piece, @recital.wrapper, moves, @reach)
+  none if @is_replaying => perform_until(@piece, @recital.wrapper, @kept, @reach)
   none => @toffee
 }
 
@@ -72,30 +82,54 @@ pub fn take_seat(index: Int) {
   @number = index
   @toffee = fresh_toffee(index)
   @plan = none
+  @kept = []
   @now = 0
 }
 
 pub fn begin(as_demonstration: Bool = false) {
-  clapping = Cue.applause(@hush_end, @hush_end + applause_ms)
   ends_a_pause = @scene == :playing and @is_paused
-  @is_paused = false
-  @toffee = fresh_toffee(@number)
-  @holder = none
+  @retakes = 0
+  @kept = []
   @pointer_counts_from = 0
   @plan = none
   if as_demonstration {
     @plan = perfect_plan(@piece, @recital.wrapper) else panic("every recital has a perfect plan")
   }
 
-  enter(:playing, @piece.notes.map(note => Cue.bowed(note)) + [clapping])
+  start_solo(0)
   if @is_soundless { return }
   if ends_a_pause { ignore_second_click() }
   if @plan is some(moves) { demonstrate(moves) }
 }
 
+// Drops the move at this index, and all the later ones.
+pub fn retake(dropped: Int) {
+  if @scene != :looking_back or @is_demonstration { return }
+  start = max(0, @toffee.moves[dropped].from - run_up_ms)
+  @retakes += 1
+  @kept = @toffee.moves[..dropped]
+  @pointer_counts_from = start + double_click_ms
+  start_solo(start)
+  if @is_soundless { return }
+
+  // They're all made now, so that no pause or slow frame can alter one.
+  for move in copy @kept {
+    take_hold(move.from)
+    let_go(move.to)
+  }
+}
+
+fn start_solo(from: Int) {
+  clapping = Cue.applause(@hush_end, @hush_end + applause_ms)
+  @is_paused = false
+  @toffee = fresh_toffee(@number)
+  @holder = none
+  enter(:playing, @piece.notes.map(note => Cue.bowed(note)) + [clapping], from)
+}
+
 pub fn hum() {
   hummer: Hummer = if @recital.is_alone { :you } else { :gran }
-  enter(:walking, @outcome.hummed.map(tone => Cue.hummed(tone, hummer)))
+  enter(:walking, @outcome.hummed.map(tone => Cue.hummed(tone, hummer)), 0)
 }
 
 // She hums on meanwhile.
@@ -103,11 +137,17 @@ pub fn look_back() { @scene = :looking_back }
 
 pub fn walk_on() { @scene = :walking }
 
-fn enter(next: Scene, cues: [Cue]) {
-  @is_soundless = not Speaker.begin(cues)
+fn enter(next: Scene, cues: [Cue], from: Int) {
+  @is_soundless = not Speaker.begin(cues, from)
   if @is_soundless { return }
   @scene = next
-  @now = Speaker.clock().heard
+  @music_start = from
+  show_moment(Speaker.clock().heard)
+}
+
+// A retake's glass waits for its music, or panes would cross the line in silence.
+fn show_moment(time: Int) {
+  @now = if @music_start > 0 { max(time, @music_start) } else { time }
 }
 
 pub fn press(take by: Holder) {
@@ -127,7 +167,8 @@ pub fn press(take by: Holder) {
   time = clock.soonest
 
   // The clock starts below 0, so the second half of a double click on Begin makes no noise.
-  if not (0 <= time < @piece.end) { return }
+  if not (@music_start <= time < @piece.end) { return }
+  if @kept.any(move => time < move.to) { return }
   if by is :pointer(_) and time < @pointer_counts_from { return }
   @holder = by
   take_hold(time)
@@ -193,7 +234,7 @@ pub fn resume() {
 }
 
 fn ignore_second_click() {
-  @pointer_counts_from = Speaker.clock().soonest + double_click_ms
+  @pointer_counts_from = max(@pointer_counts_from, Speaker.clock().soonest + double_click_ms)
 }
 
 // A key that's let go in another window is never reported, and a hidden tab gets no frames.
@@ -230,7 +271,7 @@ task keep_time {
 // never gets ahead of it.
 fn follow_clock(reading: Reading, elapsed: Int) {
   behind = reading.heard - (@now + elapsed)
-  @now = if 0 <= behind <= 60 { @now + elapsed + behind / 6 } else { reading.heard }
+  show_moment(if 0 <= behind <= 60 { @now + elapsed + behind / 6 } else { reading.heard })
   @lag = reading.soonest - reading.heard
 }
 
@@ -253,6 +294,6 @@ fn demonstrate(moves: [Hold]) {
 
 // Nothing changes the verdict once the solo is over, and you might not stay for the applause.
 fn remember() {
-  (year, memory) = (@recital.year(), Memory.of(@outcome, false))
+  (year, memory) = (@recital.year(), Memory.of(@outcome, @retakes > 0))
   if not @is_demonstration { @saved.change(it => it.remember(year, memory)) }
 }

@@ -1,5 +1,5 @@
 // What the page tests share. Their speaker's clock moves only when a test moves it.
-import test_tabs { BrowserTab, open_tab, wait }
+import test_tabs { BrowserTab, css, open_tab, wait }
 import ./rules/listening { Noise }
 import ./rules/programme { recitals }
 import ./sound/speaker { Cue, Playback, Reading, Speaker }
@@ -9,6 +9,7 @@ with Speaker = FakeSpeaker {}
 pub shared data FakeSpeaker {
   has_sound: Bool = true,
   lag: Int = 0,
+  from: Int = 0,
   heard: Int = 0,
   is_paused: Bool = false,
   is_withheld: Bool = false,
@@ -18,12 +19,13 @@ pub shared data FakeSpeaker {
 }
 
 pub FakeSpeaker is Speaker {
-  fn begin(edit self, cues: [Cue]) -> Bool {
+  fn begin(edit self, cues: [Cue], from: Int) -> Bool {
     self = FakeSpeaker {
       has_sound: @has_sound,
       lag: @lag,
       is_withheld: @is_withheld,
-      heard: -600,
+      from,
+      heard: from - 600,
       cues,
     }
 
@@ -90,6 +92,12 @@ pub fn finish_and_look_back(tab: BrowserTab, holds: [(Int, Int)]) {
 
   play_to_the_end()
   tab.click("Look back")
+}
+
+// Moves are numbered from 1.
+pub fn retake_from(tab: BrowserTab, move: Int) {
+  tab.click(css(".moves label:nth-of-type({move}) input"))
+  tab.click("Take it from here")
 }
 
 // A perfect way through the first recital, worked out by hand from its score.

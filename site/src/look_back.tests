@@ -73,9 +73,10 @@ test "sitting still leaves no noises, no slips and the whole wrapper" {
   finish_and_look_back(tab, [])
   expect tab.is_visible("No slips") and tab.count(css(".noise, .lost, .slips li")) == 0
   expect tab.texts(css(".left")) == ["The whole wrapper is left: {left}."]
+  expect not tab.is_visible("Take it from here")
 }
 
-test "a demonstration can be looked back on" {
+test "a demonstration can be looked back on, but not retaken" {
   tab = begin_recital_of(2005)
   for button in ["Pause", "Programme", "Show me how"] { tab.click(button) }
 
@@ -83,4 +84,5 @@ test "a demonstration can be looked back on" {
   finish_and_look_back(tab, [])
   expect sounded >= 12 and tab.count(css(".noise")) == sounded
   expect tab.is_visible("No slips") and tab.count(css(".noticed, .lost, .left")) == 0
+  expect not tab.is_visible("Take it from here") and tab.count(css(".moves")) == 0
 }

@@ -19,6 +19,8 @@ pub type Player {
   context: BaseAudioContext,
   // Where time 0 falls on the context's clock, in seconds.
   origin: F64,
+  // Nothing sounds before this time.
+  from: Int,
   paused_at: F64? = none,
   input: GainNode,
   output: GainNode,
@@ -28,13 +30,14 @@ pub type Player {
   played: List<PlayedNoise> = [],
 }
 
-pub fn Player.new(context: BaseAudioContext, origin: F64) -> Player {
+// The time `from` falls at `seconds` on the context's clock.
+pub fn Player.new(context: BaseAudioContext, from: Int, seconds: F64) -> Player {
   input = GainNode(context)
   output = GainNode(context)
   input.connect(output)
   output.connect(context.destination)
   rustle = buffer_of([noises.paper(:rustle, rustle_loop_ms, 1)])
-  Player { context, origin, input, output, rustle }
+  Player { context, origin: seconds - F64(from) / 1000.0, from, input, output, rustle }
 }
 
 fn buffer_of(channels: [List<F64>], rate: F64 = sample_rate) -> AudioBuffer {
@@ -104,15 +107,19 @@ pub fn Player.play(edit self, noise: Noise) {
   @played.push(PlayedNoise { kind: noise.kind, start: noise.start, end: noise.end, source })
 }
 
+// A sound that's due before it may start is joined partway through.
 fn Player.start_at(
   self,
   time: Int,
   buffer: AudioBuffer,
   is_looped: Bool = false,
+  not_before: F64 = 0.0,
 ) -> AudioBufferSourceNode {
+  start = max(not_before, @seconds_at(max(time, @from)))
+  elapsed = start - @seconds_at(time)
   source = AudioBufferSourceNode(@context, buffer: buffer, loop_value: is_looped)
   source.connect(@input)
-  source.start(@seconds_at(time))
+  source.start(start, if is_looped { elapsed % buffer.duration } else { elapsed })
   source
 }
 
@@ -159,12 +166,7 @@ fn Player.restart(
 ) -> AudioBufferSourceNode {
   stale.stop(now)
   buffer = stale.buffer else panic("every source has a buffer")
-  start = @seconds_at(time)
-  elapsed = max(0.0, now - start)
-  source = AudioBufferSourceNode(@context, buffer: buffer, loop_value: stale.loop)
-  source.connect(@input)
-  source.start(max(start, now), if stale.loop { elapsed % buffer.duration } else { elapsed })
-  source
+  @start_at(time, buffer, is_looped: stale.loop, not_before: now)
 }
 
 // A quick fade keeps the sound from ending with a click. Noises already have their ends, which

@@ -14,9 +14,9 @@ pub type Playback = running | stopped | interrupted
 pub data Reading { heard: Int, soonest: Int, playback: Playback }
 
 pub port Speaker {
-  // Silences whatever was playing, and sets the clock to a little before 0. It returns false if
-  // this browser can't make sound.
-  begin(cues: [Cue]) -> Bool
+  // Silences whatever was playing, and sets the clock to a little before `from`. No part of a cue
+  // or a noise sounds before then. It returns false if this browser can't make sound.
+  begin(cues: [Cue], from: Int) -> Bool
   clock() -> Reading
   play(noise: Noise)
 

@@ -18,7 +18,7 @@ var is_paused = false
 pub data WebSpeaker {}
 
 pub WebSpeaker is Speaker {
-  fn begin(self, cues: [Cue]) -> Bool { start_player(cues) }
+  fn begin(self, cues: [Cue], from: Int) -> Bool { start_player(cues, from) }
   fn clock(self) -> Reading { read_clock() else panic("the speaker hasn't begun") }
   fn play(self, noise: Noise) { play_noise(noise) }
   fn cut_short(self, end: Int) { end_noise(end) }
@@ -30,7 +30,7 @@ pub WebSpeaker is Speaker {
   fn silence(self) { stop_player() }
 }
 
-fn start_player(cues: [Cue]) -> Bool {
+fn start_player(cues: [Cue], from: Int) -> Bool {
   if @audio is none and window.supports("AudioContext") { @audio = AudioContext() }
   context = @audio else return false
   resume_player()
@@ -38,7 +38,7 @@ fn start_player(cues: [Cue]) -> Bool {
 
   // This can take a slow device a second or two, so the clock is only set afterward.
   recordings = synthesize(cues)
-  var next = Player(context, context.current_time + lead_in_seconds)
+  var next = Player(context, from, context.current_time + lead_in_seconds)
   if cues.any(cue => cue is :bowed(_)) { next.add_echo() }
   for recording in recordings { next.cue(recording) }
 

@@ -10,6 +10,8 @@ svg { display: block; width: 100%; height: 100%; min-height: 0; user-select: non
 .noise rect { fill: #120c1cb0; stroke: var(--ink); stroke-width: 0.6 }
 .noise polyline { fill: none; stroke: var(--ink); stroke-width: 0.9; stroke-linejoin: round }
 
+.chosen { fill: var(--gold); stroke: var(--gold); stroke-width: 1.6; stroke-linejoin: round }
+
 .glare { fill: #ff6a55; stroke: var(--lead); stroke-width: 1.5 }
 .exclamation { stroke: var(--lead); stroke-width: 2.2; stroke-linecap: round }
 

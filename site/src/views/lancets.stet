@@ -27,7 +27,10 @@ fn y_in(round: Round, time: Int) -> F64 {
   F64(sill_y - 4) - F64(time - round.start + @rounds[0].start) * @pace
 }
 
-pub view Lancets() {
+// The gold line is drawn where the chosen move was pressed.
+pub view Lancets(chosen: Int?) {
+  live pressed_at = chosen.map(index => evening.toffee.moves[index].from)
+
   <svg viewBox="0 0 {whole_width} 504" role="img" aria-label="The solo and its noises, round by round">
     for index, round in @rounds {
       <g class="round" transform="translate({index * @bay + @bay / 2 + 9} 0)">
@@ -36,6 +39,12 @@ pub view Lancets() {
           from={if index == 0 { 0 } else { round.start }}
           to={if index == @rounds.size - 1 { @last_moment } else { round.end }}
         />
+        if @pressed_at is some(time) and evening.piece.round_at(time) == index + 1 {
+          <path
+            class="chosen"
+            d="M {@half_width} {y_in(round, time)} H {-@half_width} l -7 -4 v 8 l 7 -4"
+          />
+        }
         <text class="name" y={sill_y + 24}>"Round {index + 1}"</text>
       </g>
     }

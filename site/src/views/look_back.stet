@@ -6,6 +6,10 @@ import ./chapel { BareWall }
 import ./lancets { LancetKey, Lancets }
 
 pub view LookBackScene() {
+  // This is an index into the evening's moves.
+  var chosen: Int? = none
+  live can_retake = not evening.is_demonstration and not evening.toffee.moves.is_empty()
+
   <BareWall/>
   <div class="look-back">
     <header>
@@ -15,17 +19,19 @@ pub view LookBackScene() {
         <Icon name={icons.arrow_left}/>"The walk home"
       </button>
     </header>
-    <figure><Lancets/><LancetKey/></figure>
+    <figure><Lancets chosen={@chosen}/><LancetKey/></figure>
     <section class="printed light" aria-label="What happened">
       <div class="pages">
-        <Slips/>
         if not evening.toffee.is_open() { <p class="left">{what_is_left()}</p> }
+        <Slips chosen={edit @chosen}/>
+        if @can_retake { <Moves chosen={edit @chosen}/> }
       </div>
+      if @can_retake { <Retake chosen={@chosen}/> }
     </section>
   </div>
 }
 
-view Slips() {
+view Slips(edit chosen: Int?) {
   live found = slips(evening.piece, evening.all_noises)
 
   <h3>
@@ -33,9 +39,46 @@ view Slips() {
   </h3>
   <ol class="slips">
     for index, slip in @found key index {
-      <li><Entry what={describe(slip)} time={slip.time}/></li>
+      move = evening.toffee.move_behind(slip.cause)
+      <li>
+        <button class="plain" aria-pressed={@chosen == move} on.click={@chosen = move}>
+          <Entry what={describe(slip)} time={slip.time}/>
+        </button>
+      </li>
     }
   </ol>
+}
+
+view Moves(edit chosen: Int?) {
+  <h3>"Your moves"</h3>
+  <div class="moves" role="radiogroup" aria-label="Your moves">
+    for index, move in evening.toffee.moves key index {
+      is_twist = evening.all_noises[index * evening.toffee.noises_per_move()].kind == :crackle
+      <label>
+        <input type="radio" name="move" checked={@chosen == index} on.change={@chosen = index}/>
+        <Entry what="{index + 1}. {if is_twist { "Twist" } else { "Peel" }}" time={move.from}/>
+      </label>
+    }
+  </div>
+}
+
+view Retake(chosen: Int?) {
+  <footer>
+    <p role="status">
+      if chosen is some(index) {
+        "Move {index + 1} and any after it will be dropped."
+      } else {
+        "Choose a slip or a move to play again."
+      }
+    </p>
+    <button
+      class="primary"
+      disabled={chosen is none}
+      on.click={if chosen is some(index) { evening.retake(index) }}
+    >
+      "Take it from here"
+    </button>
+  </footer>
 }
 
 view Entry(what: Str, time: Int) {

@@ -61,6 +61,7 @@ view Fan(looseness: F64) {
 
 fn prompt() -> Text {
   hand = evening.hand
+  if evening.is_replaying { return "Your earlier moves are playing themselves" }
   if evening.is_eaten {
     return if evening.recital.is_alone {
       "It tastes the same."

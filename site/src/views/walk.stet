@@ -31,7 +31,10 @@ view Verdict() {
   live hummer = if evening.recital.is_alone { "You hum" } else { "She hums" }
 
   <section class="verdict" aria-label="How it went">
-    <h2 tabindex="-1" autofocus>"Walking home, {evening.recital.year()}"</h2>
+    <h2 tabindex="-1" autofocus>
+      "Walking home, {evening.recital.year()}"
+      if evening.retakes > 0 { " · {evening.retakes.with_noun("retake", "retakes")}" }
+    </h2>
     <p class="remark">{remark()}</p>
     <ul>
       <Aim is_met={@outcome.is_unwrapped}>

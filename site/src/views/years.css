@@ -40,4 +40,5 @@ nav small { color: var(--faded); font-size: 0.65em; letter-spacing: 0.12em; line
 @media (max-aspect-ratio: 2/3) {
   nav button { width: 22vw }
   svg { width: calc(70 * var(--unit)) }
+  nav:has(small) svg { width: calc(58 * var(--unit)) }
 }
