@@ -52,3 +52,14 @@ test "trying again starts with a fresh toffee and a clean record" {
   play_to_the_end()
   expect tab.is_visible("Heads turned once")
 }
+
+test "on a short phone, the verdict covers none of Gran" {
+  set_time_limit(120s)
+  tab = begin_first_recital()
+  for (from, to) in first_recital_holds { hold(tab, from, to) }
+
+  play_to_the_end()
+  tab.resize(360, 560)
+  (pavement, verdict) = (tab.bounding_box(css(".pavement")), tab.bounding_box(css(".verdict")))
+  expect pavement.y + pavement.height <= verdict.y and tab.bounding_box(css(".stone")).y >= 0.0
+}

@@ -1,6 +1,10 @@
+.walk { position: absolute; inset: 0; display: grid; grid-template: minmax(0, 1fr) auto / 100% }
+
+/* The verdict covers only the road, so the picture shrinks if the verdict needs more room. */
+.picture { position: relative; height: calc(100% + min(276 * var(--unit), 100% * 276 / 624)) }
+
 .verdict {
-  position: absolute;
-  inset: auto 0 0;
+  position: relative;
   min-height: calc(276 * var(--unit));
   display: grid;
   align-content: center;

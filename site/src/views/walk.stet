@@ -6,6 +6,13 @@ import ./stage { Layer }
 import ./street { Street, Walkers }
 
 pub view WalkScene() {
+  <div class="walk">
+    <div class="picture"><WayHome/></div>
+    <Verdict/>
+  </div>
+}
+
+view WayHome() {
   live tune = evening.piece.tune
   live kept = evening.outcome.hummed.map(tone => tone.place)
   live lit = @tune.first_where(tone => tone.start <= evening.now < tone.end)?.place
@@ -23,7 +30,6 @@ pub view WalkScene() {
       is_humming={@lit is some(place) and @kept.has(place)}
     />
   </Layer>
-  <Verdict/>
 }
 
 view Verdict() {
