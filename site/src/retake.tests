@@ -1,8 +1,10 @@
 import test_tabs { BrowserTab, css, open_tab }
 import ./helpers {
   FakeSpeaker, begin_first_recital, begin_recital_of, finish_and_look_back, first_recital_holds,
-  hold, play_to, retake_from,
+  give_sound_back, hold, play_to, retake_from, stop_sound,
 }
+import ./rules/programme { recitals }
+import ./rules/rehearsal { perfect_plan }
 import ./sound/speaker { Speaker }
 
 with test_tabs, Speaker = FakeSpeaker {}
@@ -101,4 +103,148 @@ test "a creak's slip chooses its move, and a kept move creaks and holds up the n
   finish_and_look_back(tab, [])
   expect tab.texts(css(".moves label")) == ["1. Twist round 1, 3.2 s", "2. Twist round 1, 6.5 s"]
   expect verdict(tab).ends_with("Nobody turned round, She hums 17 of 17 notes")
+}
+
+test "no pause or interruption alters a kept move" {
+  tab = begin_recital_of(1977)
+  finish_and_look_back(tab, [(3600, 6100), (7000, 7500)])
+  retake_from(tab, 2)
+  play_to(5000)
+  if each(true, false) { tab.click("Pause") } else { stop_sound() }
+
+  give_sound_back()
+  tab.click("Carry on")
+  hold(tab, 9100, 11_000)
+  expect Speaker.from == 4000 and tab.count(css("li.current:nth-child(2)")) == 1
+  expect Speaker.noises.map(noise => (noise.start, noise.end)) == [(3600, 6100), (9100, 10_900)]
+  finish_and_look_back(tab, [])
+  expect verdict(tab).ends_with("Nobody turned round, She hums 37 of 37 notes")
+}
+
+test "a retake replaces an old album's window only if it's better" {
+  set_time_limit(120s)
+  tab = open_tab("/")
+  saved = [(1968, 22), (1972, recitals[1].piece.tune.size - 1)].map(((year, notes)) => {
+    kept = List.filled_by(notes, place => "{place}").join(",")
+    "[{year}," + `{"is_unwrapped":true,"is_unnoticed":true,"kept":[` + kept + "]}]"
+  })
+
+  tab.store(:local, "toffee-album", `{"by_year":[` + saved.join(",") + "]}")
+  tab.reload()
+  expect windows() == ["1968 perfect", "1972 1 gap"]
+  tab.click("1968 perfect")
+  for recital in recitals[..2] {
+    plan = perfect_plan(recital.piece, recital.wrapper) else panic("there's no plan")
+    holds = plan.map(move => (move.from, move.to))
+    tab.click("Begin")
+    finish_and_look_back(tab, holds[..2])
+    retake_from(tab, 2)
+    finish_and_look_back(tab, holds[1..])
+    expect verdict(tab).contains("1 retake") and tab.count(css(".verdict .met")) == 3
+    tab.click("The years pass")
+  }
+
+  expect windows() == ["1968 perfect", "1972 perfect retaken"]
+}
+
+test "an abandoned retake leaves the album alone, and the next evening is a fresh one" {
+  tab = begin_first_recital()
+  finish_and_look_back(tab, first_recital_holds)
+  album = tab.stored(:local, "toffee-album")
+  retake_from(tab, 5)
+  hold(tab, 30_000, 32_000)
+  tab.click("Pause")
+  for button in each(["Start again"][..], ["Programme", "Begin"][..]) { tab.click(button) }
+
+  expect Speaker.from == 0 and Speaker.noises.is_empty()
+  expect tab.stored(:local, "toffee-album") == album
+  play_to(0)
+  tab.click(css("#chapel"))
+  finish_and_look_back(tab, [])
+  expect verdict(tab).starts_with("Walking home, 1968, Toffee still wrapped, Heads turned once")
+}
+
+test "a press counts from the music's start and the last kept release, however long it's held" {
+  set_time_limit(120s)
+  Speaker.lag = 40
+
+  // Each case has a move to keep, the press to drop, and when a key and a pointer first count.
+  (kept, dropped, for_key, for_pointer) =
+    each(((1000, 1200), 7000, 4000, 4500), ((3600, 6100), 7000, 6100, 6100), ((0, 0), 2000, 0, 500))
+
+  tab = begin_recital_of(1977)
+  finish_and_look_back(tab, [(kept.0 - 40, kept.1 - 40), (dropped - 40, dropped)])
+  retake_from(tab, 2)
+
+  // A pause before the music starts mustn't shorten the pointer's wait.
+  for button in ["Pause", "Carry on"] { tab.click(button) }
+
+  (is_key, offset) = (each(true, false), each(-1, 0))
+  time = (if is_key { for_key } else { for_pointer }) + offset
+  play_to(time - 40)
+  tab.hover(css("#chapel"))
+  if is_key { tab.key_down("space") } else { tab.pointer_down() }
+
+  play_to(time + 700)
+  if is_key { tab.key_repeat("space") }
+  if is_key { tab.key_up("space") } else { tab.pointer_up() }
+
+  expect Speaker.noises[0].end == max(kept.1, kept.0 + 150)
+  expect Speaker.noises.get(1)?.start == (if offset == 0 { some(time) } else { none })
+}
+
+fn picture(tab: BrowserTab) -> Text {
+  counts = [
+    ".heart", ".pane.clear", ".scratch", ".turned", ".petal.kept", ".noisy", ".aim", ".interrupted",
+  ].map(part => "{tab.count(css(part))} {part}")
+  peel = tab.attribute(css("li.peel"), "style") else ""
+  (counts + tab.texts(css("header span, li.current")) + [peel]).join(", ")
+}
+
+test "kept moves look as they did" {
+  tab = begin_recital_of(1985)
+  for (from, to) in [(3200, 3400), (6500, 6550), (19_300, 19_500)] { hold(tab, from, to) }
+
+  var first_take = List<(Int, Text)>()
+  for time in 33_000..36_500 by 250 {
+    play_to(time)
+    if time is 33_000 | 34_500 { tab.key_down("space") }
+    if time is 34_000 | 35_000 { tab.key_up("space") }
+    if time >= 33_500 { first_take.push((time, picture(tab))) }
+  }
+
+  finish_and_look_back(tab, [(36_500, 36_600)])
+  retake_from(tab, 6)
+  expect Speaker.heard < 33_500 and picture(tab) == first_take[0].1
+  for (time, seen) in first_take {
+    play_to(time)
+    expect picture(tab) == seen
+    expect tab.is_visible("Your earlier moves are playing themselves") == (time < 35_000)
+  }
+}
+
+test "a retake can be had by keyboard alone" {
+  tab = begin_first_recital()
+  finish_and_look_back(tab, [(4500, 4550), (6000, 6050)])
+  expect tab.is_focused(css("h2")) and tab.is_disabled("Take it from here")
+
+  // These choose the slip, and then the move before its own.
+  for key in ["tab", "tab", "space", "tab", "up", "tab", each("space", "enter")] { tab.press(key) }
+
+  expect Speaker.from == 1500 and Speaker.noises.is_empty()
+}
+
+test "an upright phone has room for the glass and the retake, however many slips there are" {
+  set_time_limit(120s)
+  tab = begin_first_recital()
+  finish_and_look_back(tab, List.filled_by(8, i => (500 * i, 500 * i + 50)))
+  tab.resize(360, 640)
+  for target in ["header button", "figure", "footer button"] {
+    box = tab.bounding_box(css(target))
+    expect box.x >= 0.0 and box.x + box.width <= 360.0 and box.y + box.height <= 640.0
+  }
+
+  expect not tab.overflows_horizontally(css(".pages"))
+  retake_from(tab, 8)
+  expect Speaker.from == 500
 }

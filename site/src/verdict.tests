@@ -2,7 +2,9 @@
 // was sent. The model calls none of the rules, so that it can't share their mistakes.
 import random
 import test_tabs { BrowserTab, css }
-import ./helpers { FakeSpeaker, begin_recital_of, play_to, play_to_the_end }
+import ./helpers {
+  FakeSpeaker, begin_recital_of, finish_and_look_back, hold, play_to, play_to_the_end, retake_from,
+}
 import ./rules/listening { Noise }
 import ./rules/music { Note }
 import ./rules/programme { recitals }
@@ -121,4 +123,48 @@ test "the heads, the humming and the slips follow from what the speaker was sent
   listed = tab.texts(css(".slips li"))
   expect listed.size == times + recital.piece.tune.size - hummed.size
   expect listed.filter_map(line => read_slip(line)) == slips_in(notes, noises)
+}
+
+// Returns the holds that made a noise.
+fn play_at_random(tab: BrowserTab, seed: u64) -> List<(Int, Int)> {
+  var chance = random.new(seed), moves = List<(Int, Int)>()
+  for _ in 0..7 {
+    (from, sounded) = (Speaker.heard + chance.below(1500), Speaker.noises.size)
+    hold(tab, from, from + chance.below(1000))
+    if Speaker.noises.size > sounded { moves.push((from, Speaker.heard)) }
+    if chance.below(4) == 0 {
+      for button in ["Pause", "Carry on"] { tab.click(button) }
+    }
+  }
+
+  moves
+}
+
+test "an evening that's retaken twice is just like its moves played straight through" {
+  set_time_limit(120s)
+  year = recitals[each(0..recitals.size)].year()
+  Speaker.lag = year % 3 * 100
+  tab = begin_recital_of(year)
+  var moves = play_at_random(tab, u64(year))
+  for take_number in 1..=2 {
+    finish_and_look_back(tab, [])
+    moves.truncate(moves.size / 2)
+    retake_from(tab, moves.size + 1)
+    moves.append(play_at_random(tab, u64(year + 100 * take_number)))
+  }
+
+  noises = copy Speaker.noises
+  finish_and_look_back(tab, [])
+  (card, humming) = (tab.texts(css(".pages")), copy Speaker.cues)
+  tab.click("The walk home")
+  aims = tab.texts(css(".verdict li"))
+
+  tab.click("Try again")
+  for (from, to) in moves { hold(tab, from, to) }
+
+  expect Speaker.noises == noises
+  play_to_the_end()
+  expect Speaker.cues == humming and tab.texts(css(".verdict li")) == aims
+  tab.click("Look back")
+  expect tab.texts(css(".pages")) == card
 }
