@@ -91,6 +91,10 @@ pub fn Player.cue(edit self, recording: Recording) {
 }
 
 pub fn Player.play(edit self, noise: Noise) {
+  // Making all of a retake's bygone noises could hold up its start. A rustle is ready made, and has
+  // to be here for `end_latest`.
+  if noise.end <= @from and noise.kind != :rustle { return }
+
   buffer = match noise.kind {
     :rustle => @rustle
     else => buffer_of([noises.paper(noise.kind, noise.end - noise.start, noise.start)])
