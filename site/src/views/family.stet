@@ -43,7 +43,9 @@ pub view You(age: Int, is_blushing: Bool = false) {
 
   <g class="you {@time.name}">
     <path class="overcoat" d="M -58 110 Q -62 40 -16 32 H 10 Q 46 42 46 110 Z"/>
-    if @time is :grown | :graying { <path class="lapel" d="M 2 48 L -2 68 L 8 68 L 6 76 L 34 104 Q 36 66 24 44 Z"/> }
+    if @time is :grown | :graying {
+      <path class="lapel" d="M 2 48 L -2 68 L 8 68 L 6 76 L 34 104 Q 36 66 24 44 Z"/>
+    }
     <Profile/>
     <path class="mop" d={haircut(@time)}/>
     <path class="scarf" d="M -26 28 Q 0 42 22 30 l 3 15 Q 0 56 -14 48 l -8 40 l -18 -4 z"/>

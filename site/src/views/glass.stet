@@ -40,7 +40,13 @@ pub view EastWindow(children: view()) {
 }
 
 // `pace` is how tall a millisecond is.
-pub view Pane(note: Note, pace: F64 = pixels_per_ms, is_lit: Bool = false, is_clear: Bool = false, is_precious: Bool = false) {
+pub view Pane(
+  note: Note,
+  pace: F64 = pixels_per_ms,
+  is_lit: Bool = false,
+  is_clear: Bool = false,
+  is_precious: Bool = false,
+) {
   live height = F64(note.end - note.start) * pace
   live width = breadth(note.loudness)
 

@@ -20,6 +20,7 @@ live shrink = F64(@half_width) / 168.0
 // There's room below the music for the opening hush, and above it for a noise that outlasts it.
 live last_moment = max(evening.piece.end, evening.all_noises.map(noise => noise.end).max() else 0)
 live longest_round = @rounds.map(round => round.end - round.start).max() else 0
+
 live pace = F64(sill_y - @half_width - 14)
   / F64(@rounds[0].start + @longest_round + @last_moment - evening.piece.end)
 
@@ -31,7 +32,11 @@ fn y_in(round: Round, time: Int) -> F64 {
 pub view Lancets(chosen: Int?) {
   live pressed_at = chosen.map(index => evening.toffee.moves[index].from)
 
-  <svg viewBox="0 0 {whole_width} 504" role="img" aria-label="The solo and its noises, round by round">
+  <svg
+    viewBox="0 0 {whole_width} 504"
+    role="img"
+    aria-label="The solo and its noises, round by round"
+  >
     for index, round in @rounds {
       <g class="round" transform="translate({index * @bay + @bay / 2 + 9} 0)">
         <Lancet
@@ -54,10 +59,18 @@ pub view Lancets(chosen: Int?) {
 // It has whatever sounded between `from` and `to`, which may be only part of a noise.
 view Lancet(round: Round, from: Int, to: Int) {
   live notes = evening.piece.notes.filter(note => from <= note.start < to)
-  live lost = @notes.filter(note => not evening.outcome.hummed.any(tone => tone.place == note.place))
+  live lost =
+    @notes.filter(note => not evening.outcome.hummed.any(tone => tone.place == note.place))
 
   <path class="opening" fill="url(#quarries)" d={lancet(@half_width, 6, sill_y)}/>
-  <rect class="sill" x={-@half_width - 8} y={sill_y} width={2 * @half_width + 16} height="8" rx="2"/>
+  <rect
+    class="sill"
+    x={-@half_width - 8}
+    y={sill_y}
+    width={2 * @half_width + 16}
+    height="8"
+    rx="2"
+  />
   for time in from.ceil_div(5000) * 5000..to by 5000 {
     <text class="time" x={-@half_width - 5} y={y_in(round, time)}>"{time / 1000} s"</text>
   }

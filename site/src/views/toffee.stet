@@ -77,7 +77,11 @@ fn prompt() -> Text {
   }
 
   if is_step_over {
-    return if hand.wrapper.is_stiff { "Let go when the ring is on a middling or broad pane" } else { "Let go" }
+    return if hand.wrapper.is_stiff {
+      "Let go when the ring is on a middling or broad pane"
+    } else {
+      "Let go"
+    }
   }
 
   if hand.step() == :twist {
