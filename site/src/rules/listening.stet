@@ -51,6 +51,14 @@ pub fn noticed_at(notes: [Note], noise: Noise) -> Int? {
 
 // The first moment at which this noise is hidden, or none if it never is.
 pub fn first_hidden_at(notes: [Note], noise: Noise) -> Int? {
+  claim if result is some(moment) {
+    noise.start <= moment < noise.end and is_hidden_at(notes, noise.kind, moment)
+  }
+
+  claim every time in noise.start..(result else noise.end) {
+    not is_hidden_at(notes, noise.kind, time)
+  }
+
   var first = noise.end
   for note in notes {
     time = max(noise.start, note.start)
