@@ -161,6 +161,11 @@ pub fn press(take by: Holder) {
     last Speaker.clock returned reading and reading.playback == :running
   }
 
+  // Nor does one before the music starts, or while a kept move has yet to be let go.
+  claim before take_hold(time) {
+    time >= @music_start and every move in @kept { move.to <= time }
+  }
+
   if not @is_under_way or @is_demonstration or @holder is not none { return }
   clock = Speaker.clock()
   if clock.playback != :running { return }

@@ -58,6 +58,21 @@ pub type Unwrapping {
   claim every noise in @settled {
     noise.kind != :crackle or noise.start + regrip_ms <= @next_twist_at
   }
+  // Each noise begins at its move's press, or for a creak, a beat after its move's release.
+  claim @settled.size
+    == (if @wrapper.is_stiff { 2 * @moves.size } else { @moves.size })
+      + (if @grip == :twisting { 1 } else { 0 })
+  claim every index, noise in @settled {
+    match @moves.get(if @wrapper.is_stiff { index / 2 } else { index }) {
+      some(move) => comes_of(noise, move, @beat)
+      none => noise.kind == :crackle and noise.start == @pressed_at
+    }
+  }
+  claim if @grip is :peeling(rustle) { rustle.start == @pressed_at }
+
+spec fn comes_of(noise: Noise, move: Hold, beat: Int) -> Bool {
+  noise.start == (if noise.kind == :creak { move.to + beat } else { move.from })
+}
 
 pub spec fn peeling_in(noise: Noise) -> Int {
   if noise.kind == :rustle { noise.end - noise.start - find_edge_ms } else { 0 }
@@ -95,9 +110,18 @@ pub fn Unwrapping.noises_per_move(self) -> Int {
 }
 
 // Which of the moves made the noise at this index.
-pub fn Unwrapping.move_behind(self, index: Int) -> Int { index / @noises_per_move() }
+pub fn Unwrapping.move_behind(self, index: Int) -> Int {
+  claim if @grip == :loose and @settled.get(index) is some(noise) {
+    @moves.get(result) is some(move) and comes_of(noise, move, @beat)
+  }
+
+  index / @noises_per_move()
+}
 
 pub fn Unwrapping.twists_left(self) -> Int {
+  claim result + @settled.count(noise => noise.kind == :crackle)
+    == @wrapper.steps.count(step => step == :twist)
+
   @wrapper.steps[@steps_done..].count(step => step == :twist)
 }
 
@@ -192,7 +216,20 @@ pub fn Unwrapping.let_go(edit self, time: Int) -> Release {
   }
 
   if @grip == :loose { return Release {} }
-  rustle_end = @stop_peeling(time)
+  var rustle_end: Int? = none
+  if @grip is :peeling(whole) {
+    rustle = cut_short(whole, time)
+    if rustle == whole {
+      @steps_done += 1
+      @peeled_ms = 0
+    } else {
+      @peeled_ms += peeled_by(rustle)
+    }
+
+    @settled.push(rustle)
+    rustle_end = rustle.end
+  }
+
   @grip = :loose
   @moves.push(Hold { from: @pressed_at, to: time })
   if not @wrapper.is_stiff { return Release { rustle_end } }
@@ -200,20 +237,4 @@ pub fn Unwrapping.let_go(edit self, time: Int) -> Release {
   creak = Noise { kind: :creak, start: time + @beat, end: time + @beat + creak_ms }
   @settled.push(creak)
   Release { rustle_end, creak }
-}
-
-// Returns when the rustle ends, if there is one.
-fn Unwrapping.stop_peeling(edit self, time: Int) -> Int? {
-  :peeling(whole) = @grip else return none
-  rustle = cut_short(whole, time)
-  if rustle == whole {
-    @steps_done += 1
-    @peeled_ms = 0
-  } else {
-    @peeled_ms += peeled_by(rustle)
-  }
-
-  @grip = :loose
-  @settled.push(rustle)
-  rustle.end
 }
