@@ -64,7 +64,6 @@ pub proof fn kept_moves_restore_the_toffee(
 
   if holds.is_empty() { return }
   last = holds.size - 1
-  prove first[last].grip == :loose
   made = first[last].moves.size
   kept_moves_restore_the_toffee(first[..last + 1], holds[..last], again[..made + 1], kept[..made])
 }

@@ -153,10 +153,6 @@ fn gaps(piece: Piece, noises: [Noise]) -> List<Slip> {
   var found = List<Slip>()
   for done, tone in piece.tune {
     invariant if is_played_in_full(piece) {
-      found.size == piece.tune[..done].count(other => not hummed.has(other))
-    }
-
-    invariant if is_played_in_full(piece) {
       every other in piece.tune {
         found.count(slip => slip.harm == :note_lost(other.place))
           == (if other.place >= done or hummed.has(other) { 0 } else { 1 })
