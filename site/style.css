@@ -39,6 +39,9 @@ main { position: fixed; inset: 0; overflow: hidden; background: var(--night); co
 
 .choices { display: flex; flex-wrap: wrap; justify-content: center; gap: 0.5rem }
 
+/* The zoom's buttons go below the glass, beside its key. */
+.look-back figure div:has(> button) { inset: 100% 0 auto auto }
+
 .printed {
   border-radius: 4px;
   background: var(--cream);

@@ -21,11 +21,17 @@ test "the glass shows each noise in its round, and marks a lost note in every ro
   }
 }
 
-test "a noise is drawn just where it sounded on its pane" {
+test "a noise is drawn just where it sounded on its pane, at any zoom" {
+  set_time_limit(120s)
   tab = begin_first_recital()
 
   // The note lasts from 4240 to 5480, so this begins a quarter of the way up.
   finish_and_look_back(tab, [(4550, 4600)])
+  if each(false, true) {
+    tab.click("Zoom in")
+    test_tabs.wait(1s)
+  }
+
   pane = tab.bounding_box(css(".pane.clear .light-0 .facet"))
   noise = tab.bounding_box(css(".noise rect"))
   middle = (pane.y + pane.height - noise.y - noise.height / 2.0) / pane.height

@@ -224,25 +224,37 @@ test "kept moves look as they did" {
 }
 
 test "a retake can be had by keyboard alone" {
+  set_time_limit(120s)
   tab = begin_first_recital()
   finish_and_look_back(tab, [(4500, 4550), (6000, 6050)])
   expect tab.is_focused(css("h2")) and tab.is_disabled("Take it from here")
 
+  for _ in 0..8 {
+    if not tab.is_focused(css(".slips button")) { tab.press("tab") }
+  }
+
   // These choose the slip, and then the move before its own.
-  for key in ["tab", "tab", "space", "tab", "up", "tab", each("space", "enter")] { tab.press(key) }
+  for key in ["space", "tab", "up", "tab", each("space", "enter")] { tab.press(key) }
 
   expect Speaker.from == 1500 and Speaker.noises.is_empty()
 }
 
 test "an upright phone has room for the glass and the retake, however many slips there are" {
   set_time_limit(120s)
-  tab = begin_first_recital()
+  tab = test_tabs.open_blank_tab()
+  tab.add_touch_screen()
+  tab.visit("/")
+  for button in ["Take your seat", "Begin"] { tab.click(button) }
+
   finish_and_look_back(tab, List.filled_by(8, i => (500 * i, 500 * i + 50)))
   tab.resize(360, 640)
   for target in ["header button", "figure", "footer button"] {
     box = tab.bounding_box(css(target))
     expect box.x >= 0.0 and box.x + box.width <= 360.0 and box.y + box.height <= 640.0
   }
+
+  zoom = tab.bounding_box("Zoom in")
+  for target in [".key", ".printed"] { expect not zoom.overlaps(tab.bounding_box(css(target))) }
 
   expect not tab.overflows_horizontally(css(".pages"))
   retake_from(tab, 8)

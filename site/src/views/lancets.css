@@ -18,6 +18,6 @@ svg { display: block; width: 100%; height: 100%; min-height: 0; user-select: non
 .lost rect { fill: none; stroke: var(--cream); stroke-width: 1.2; stroke-dasharray: 3 2 }
 .lost text { fill: #8c1f1a; font-size: 11px; font-weight: bold; text-anchor: middle; dominant-baseline: central }
 
-.key { display: flex; justify-content: center; gap: 1.5em; margin: 0; color: var(--faded); font-size: 0.85em }
+.key { display: flex; justify-content: center; gap: 1em; min-height: 2rem; margin: 0 6.5rem 0 0; color: var(--faded); font-size: 0.85em }
 .key span { display: flex; align-items: center; gap: 0.25em }
 .key svg { width: 1.4em; height: 1.4em }

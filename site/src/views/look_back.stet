@@ -1,4 +1,5 @@
 // Looking back on an evening: its glass, and a card that says what went wrong.
+import extra/zoomable { Zoomable }
 import icons { Icon }
 import ../evening
 import ../rules/slips { Slip, slips }
@@ -19,7 +20,10 @@ pub view LookBackScene() {
         <Icon name={icons.arrow_left}/>"The walk home"
       </button>
     </header>
-    <figure><Lancets chosen={@chosen}/><LancetKey/></figure>
+    <figure>
+      <Zoomable label="The glass" fills={true}><Lancets chosen={@chosen}/></Zoomable>
+      <LancetKey/>
+    </figure>
     <section class="printed light" aria-label="What happened">
       <div class="pages">
         if not evening.toffee.is_open() { <p class="left">{what_is_left()}</p> }
