@@ -44,16 +44,19 @@ A noise is judged at the moment when it sounds, which is a little after you pres
 - A noise that turned heads is dated at its first unhidden moment. It had "no cover" if it was never hidden. If it began hidden, it "ran over" by the time from that moment to its end. Otherwise it was "early" by the time until it was first hidden.
 - A lost note is dated when its last playing was first covered, and that noise caused it. Notes are numbered from 1, in the order that they're hummed.
 - Slips go in order of time. In a tie, turned heads come first, and other ties go to the earlier move.
-- The opening hush belongs to the first round, and the closing hush to the last.
+- The opening hush belongs to the first round, and the closing hush to the last. A noise that crosses into the next round is drawn in both.
+- She hums on while you look. Escape goes back to the walk home, as the button does.
 
 ### Retakes
 
 A move is a press that made a noise, with its release and any creak. "Take it from here" drops the chosen move and all later ones, which then count for nothing. A demonstration can't be retaken.
 
 - The music starts 3 s before the dropped move's press, or at 0 if that's later, even partway through a note or a noise. The kept moves play themselves, and no pause or interruption alters them.
+- The speaker takes 0.6 s to start, as it always does, and the glass waits at the music's start meanwhile, unless that's 0. The hint says when kept moves are playing.
 - A press is ignored, however long it's held, if it comes before the music starts or before the last kept move is let go. The mouse or a finger also waits 500 ms from the music's start.
 - The walk home judges the whole evening, and counts its retakes. "Start again" and "Try again" begin a fresh evening.
-- The album marks a window that came from a retaken evening. Windows that were saved before there were retakes count as straight through.
+- The album marks a window that came from a retaken evening. Windows that were saved before there were retakes count as straight through. For the heads, it knows only whether they turned, and not how often.
+- Only the windows are saved. Once you leave the walk home or abandon a retake, that evening can't be looked back on.
 
 ## What's proved, and what's tested
 
@@ -65,12 +68,16 @@ A move is a press that made a noise, with its release and any creak. "Take it fr
 - Every noise outlasts a note's ring, so it either turns heads or covers a note.
 - Each twist that's undone has made a crackle, at least 450 ms after the one before. Once its edge is found, a peel gets exactly as far as it has rustled. The toffee is open only when all of that is done.
 - A stiff wrapper creaks exactly a beat after it's let go, and letting go of any other brings no creak.
-- The album keeps the better of two evenings, by the toffee, then the count of notes, then whether heads turned. It leaves the other years alone. Turning a verdict into an entry is only tested.
+- The album keeps the better of two evenings, by the toffee, then the count of notes, then whether heads turned, then whether it was played straight through. So no evening that it's given makes a window worse. It leaves the other years alone. Turning a verdict into an entry is only tested.
+- There's exactly one slip for each noise that turns heads. There's exactly one for each gap in the humming too, so long as the violin plays every note of the tune. Each slip has the time, reason and noise that the rules above give, and they're in that order. That the seven solos play every note, in order of time, is only tested.
+- The move that a noise is put down to was pressed just as that noise began, or for a creak, let go a beat before.
+- Every hold is either recorded as a move or changes nothing. Making the recorded moves on a fresh toffee gives the very same toffee, with the same noises. That the page keeps the right moves, and makes them, is only tested.
 
 **Proved of the page's handlers,** if pages run as Stet's experimental model says:
 
 - The speaker is sent each noise that the wrapper makes, and each early end of a rustle, and no others.
-- A press, a release or a pause is judged at the soonest moment that the speaker says it can sound. No move is judged earlier than that.
+- A press, a release or a pause is judged at the soonest moment that the speaker says it can sound. No move is judged earlier than that, apart from those that a retake keeps.
+- No press counts before the music's start, or before every kept move has been let go. Where a retake's music starts is only tested.
 - No press makes a noise or undoes any of the wrapper during a pause, or while the speaker says that its sound isn't running. That it says so at the right times is only tested.
 
 The proofs stop at the speaker and at the views. They don't say what comes out of the one, or what the others draw.
@@ -82,17 +89,19 @@ The proofs stop at the speaker and at the views. They don't say what comes out o
 - Each of the seven recitals allows an unwrapped toffee, an undisturbed audience and a complete melody. A search finds a way, and a page test plays all seven.
 - Each also has a way that works when every press and release is up to 100 ms out. The way that "Show me how" takes is tighter: it can be moved by 100 ms as a whole, but separate slips are checked only up to 8 ms.
 - A demonstration sounds just its plan, however slowly the page is drawn.
-- The page judges the recital that it played, and hums the verdict's notes. Random gestures in all seven are compared with a plain model that sees only what the speaker was sent.
+- The page judges the recital that it played, hums the verdict's notes and lists its slips. Random gestures in all seven are compared with a plain model that sees only what the speaker was sent.
+- A retaken evening has the noises, verdict, slips and humming of the same moves played straight through, for random evenings in all seven, each retaken twice. On the real speaker, six retakes are silent until their music starts, and then match recordings of straight play, even if they start within a note or a noise, or are interrupted.
+- An abandoned retake leaves the album alone, and an album from before retakes still opens.
 - The real speaker plays what it's sent. The scripts in test/ record the built page through a stand-in for the audio device. They check where sounds and silences fall, the pitch and loudness of each violin note in 1968, the pitches of both hummers, the three noises, quick taps, pausing, leaving, the speaker's delay and the echo.
 - The game pauses when the browser stops the sound, and not for a slow start. A pause is silent even if the browser restarts the sound, and the rest of the recital then matches one that was never stopped. These stops are made by a script, on the stand-in and on Chromium's own audio clock. A real one, such as a phone call, hasn't been tried.
 - In each solo, any 10 ms that's said to hide a noise measures louder than that noise's average. A steady note that doesn't hide it measures quieter, over 100 ms. A crackle's single snaps are louder than its average. Noises that overlap are judged one at a time, but only one of each kind sounds at once, and a rustle and a creak together measure less than a steady firm note.
 - The violin and the humming are in tune, at every pitch that's played. The sound has been measured, but nobody has yet listened to it.
-- What's drawn, including the hearts. Which gestures count, and that no press does after the piece has ended. Pausing, the 500 ms after it, held keys and saving.
+- What's drawn, including the hearts, the glass that you look back on, each slip's round and what's left of the wrapper. Which gestures count, and that no press does after the piece has ended. Pausing, the 500 ms after it or a retake's start, held keys and saving.
 
 ## The code
 
-- site/src/rules has the music, the wrapper, the judging and the search, with no vars or views. To add a recital, write it in pieces.stet and programme.stet, and the tests will say whether it can be played perfectly. They also need a way through it in `roomy_plans`.
+- site/src/rules has the music, the wrapper, the judging, the slips and the search, with no vars or views. To add a recital, write it in pieces.stet and programme.stet, and the tests will say whether it can be played perfectly. They also need a way through it in `roomy_plans`.
 - site/src/sound makes the samples, and plays them through the `Speaker` port, which is also the game's clock.
 - site/src/evening.stet has the state, and site/src/views draws it.
 
-It uses Stet's look, dialogs and icons. It leaves out widgets/shortcuts, which hears a key being pressed but not let go, and widgets/toasts, since the one error message belongs in the programme beside the button that caused it.
+It uses Stet's look, dialogs and icons, and extra/zoomable for the glass that you look back on. It leaves out widgets/shortcuts, which hears a key being pressed but not let go, and widgets/toasts, since the one error message belongs in the programme beside the button that caused it. The slips and moves are lists to choose from, in a fixed order, so they don't use extra/data_table, and the moves are radio buttons, which need no widgets/list_keys.

@@ -1,6 +1,6 @@
 // Looking back on an evening: its glass, and a card that says what went wrong.
-import extra/zoomable { Zoomable }
 import icons { Icon }
+import extra/zoomable { Zoomable }
 import ../evening
 import ../rules/slips { Slip, slips }
 import ./chapel { BareWall }
