@@ -21,6 +21,8 @@ The music comes down the window as stained glass, and each note sounds as it cro
 
 On the walk home, "Look back" shows where you slipped and why. Choose a slip or a move there, and "Take it from here" plays the evening again from just before it.
 
+Once a year has a window, its programme lets you bring the toffee of another year that has one.
+
 ## Its rules
 
 Nothing is rounded in your favor: any noise while a note is being bowed covers that note. Twists have to be 450 ms apart, and the first 150 ms of each peel only finds the edge.
@@ -39,7 +41,7 @@ A noise is judged at the moment when it sounds, which is a little after you pres
 
 ### Looking back
 
-"Look back" shows the solo as glass, round by round, with each noise where it sounded. It marks the noises that turned heads and every playing of a lost note, says what's left of an unopened wrapper, and lists the slips.
+"Look back" shows the solo as glass, round by round, with each noise where it sounded. It marks the noises that turned heads and every playing of a lost note, says what's left of an unopened wrapper, and lists the slips. The chosen move's gold line passes behind a lost note's heart.
 
 - A noise that turned heads is dated at its first unhidden moment. It had "no cover" if it was never hidden. If it began hidden, it "ran over" by the time from that moment to its end. Otherwise it was "early" by the time until it was first hidden.
 - A lost note is dated when its last playing was first covered, and that noise caused it. Notes are numbered from 1, in the order that they're hummed.
@@ -57,6 +59,15 @@ A move is a press that made a noise, with its release and any creak. "Take it fr
 - The walk home judges the whole evening, and counts its retakes. "Start again" and "Try again" begin a fresh evening.
 - The album marks a window that came from a retaken evening. Windows that were saved before there were retakes count as straight through. For the heads, it knows only whether they turned, and not how often.
 - Only the windows are saved. Once you leave the walk home or abandon a retake, that evening can't be looked back on.
+
+### Another year's toffee
+
+The toffee that the programme shows is the one that's drawn, sounded and judged, for the whole evening and its retakes. It brings its own paper, steps and stiffness, and a stiff one creaks a beat of tonight's music after it's let go. With its own toffee, a recital is just as it always was, and so is its demonstration.
+
+- The music, the story and the company stay the year's own. The advice is left out, a perfect evening gets parting words that suit any toffee, and the walk home names the one that you brought.
+- An evening with another year's toffee never changes the album, and the programme says so.
+- The choice lasts until you open a year from the album or by "The years pass". It isn't saved.
+- **Three of the 42 pairings can't be chosen.** The spec says that every piece must allow the toffee, an undisturbed audience and the whole tune, and 1977's Greensleeves has too few strong notes for the twists of 1972, 1996 or 2005. Its programme lists those toffees, disabled, and says that they won't fit.
 
 ## What's proved, and what's tested
 
