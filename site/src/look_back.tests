@@ -21,6 +21,14 @@ test "the glass shows each noise in its round, and marks a lost note in every ro
   }
 }
 
+test "the chosen move's line is drawn over its noise, but behind a lost note's heart" {
+  tab = begin_first_recital()
+  finish_and_look_back(tab, [(7300, 7350), (27_150, 27_200)])
+  tab.click(css(".moves label:nth-of-type({each(1, 2)}) input"))
+  expect tab.count(css(".chosen")) == 1 and tab.count(css(".chosen ~ g .noise")) == 0
+  expect tab.texts(css(".chosen ~ g .lost")) == ["6"]
+}
+
 test "a noise is drawn just where it sounded on its pane, at any zoom" {
   set_time_limit(120s)
   tab = begin_first_recital()

@@ -43,21 +43,23 @@ pub view Lancets(chosen: Int?) {
           round={round}
           from={if index == 0 { 0 } else { round.start }}
           to={if index == @rounds.size - 1 { @last_moment } else { round.end }}
-        />
-        if @pressed_at is some(time) and evening.piece.round_at(time) == index + 1 {
-          <path
-            class="chosen"
-            d="M {@half_width} {y_in(round, time)} H {-@half_width} l -7 -4 v 8 l 7 -4"
-          />
-        }
+        >
+          if @pressed_at is some(time) and evening.piece.round_at(time) == index + 1 {
+            <path
+              class="chosen"
+              d="M {@half_width} {y_in(round, time)} H {-@half_width} l -7 -4 v 8 l 7 -4"
+            />
+          }
+        </Lancet>
         <text class="name" y={sill_y + 24}>"Round {index + 1}"</text>
       </g>
     }
   </svg>
 }
 
-// It has whatever sounded between `from` and `to`, which may be only part of a noise.
-view Lancet(round: Round, from: Int, to: Int) {
+// It has whatever sounded between `from` and `to`, which may be only part of a noise. Its
+// children go behind the lost notes, so that the numbers on their hearts can be read.
+view Lancet(round: Round, from: Int, to: Int, children: view()) {
   live notes = evening.piece.notes.filter(note => from <= note.start < to)
   live lost =
     @notes.filter(note => not evening.outcome.hummed.any(tone => tone.place == note.place))
@@ -86,6 +88,7 @@ view Lancet(round: Round, from: Int, to: Int) {
       <Scar noise={part} is_noticed={noticed_at(evening.piece.notes, noise) is not none}/>
     </g>
   }
+  children()
   for note in @lost {
     <g transform="translate(0 {y_in(round, note.end)})"><LostNote note={note}/></g>
   }
