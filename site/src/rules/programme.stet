@@ -16,13 +16,32 @@ pub data Recital {
   paper: Paper,
   wrapper: Wrapper,
   story: Text,
-  advice: Text,
+  advice: Text?,
   // What's said on the way home, if all went well.
   parting: Text,
   is_alone: Bool = false,
+  // The year that the toffee comes from, if it isn't this one's own.
+  brought_from: Int? = none,
 }
 
 pub fn Recital.year(self) -> Int { birth_year + @age }
+
+pub fn Recital.with_toffee_of(self, other: Recital) -> Recital {
+  if other.age == @age { return self }
+  Recital {
+    ..self,
+    toffee: other.toffee,
+    paper: other.paper,
+    wrapper: other.wrapper,
+    advice: none,
+    parting: if @is_alone {
+      "You have all of it. She would have said that it made a change."
+    } else {
+      "“Well, that makes a change,” she says. “And I never heard a thing but the tune.”"
+    },
+    brought_from: other.year(),
+  }
+}
 
 pub const recitals: List<Recital> = [
   Recital {

@@ -22,7 +22,7 @@ pub view ProgrammeCard() {
     <Score piece={@recital.piece}/>
     <p class="sweet"><b>"{@recital.toffee}: "</b>{describe(@recital.wrapper)}</p>
     <Legend is_stiff={@recital.wrapper.is_stiff}/>
-    <p>{@recital.advice}</p>
+    if @recital.advice is some(advice) { <p class="advice">{advice}</p> }
     <p class="controls">
       "Press anywhere, or use the space bar, as a pane crosses the gold line. Sound on."
     </p>
