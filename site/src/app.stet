@@ -1,7 +1,7 @@
 import site
 import ./evening
 import ./keys { ignore_repeat }
-import ./rules/rehearsal { perfect_plan, perform_until }
+import ./rules/rehearsal { perform_until }
 import ./rules/unwrapping { Unwrapping }
 import ./sound/speaker { Speaker }
 import ./sound/web_speaker { WebSpeaker }
@@ -16,9 +16,9 @@ const config = site.Config { base: "./" }
 with Speaker = WebSpeaker {}
 
 // Only these two functions work the wrapper or sound it, and they claim to keep the two in step.
-// The search for a plan has a toffee of its own, and so does the drawing of one.
-claim never uses Unwrapping.press except [evening.take_hold, perfect_plan, perform_until]
-claim never uses Unwrapping.let_go except [evening.let_go, perfect_plan, perform_until]
+// The drawing of a plan has a toffee of its own.
+claim never uses Unwrapping.press except [evening.take_hold, perform_until]
+claim never uses Unwrapping.let_go except [evening.let_go, perform_until]
 claim never uses Speaker.play except [evening.take_hold, evening.let_go]
 claim never uses Speaker.cut_short except [evening.let_go]
 

@@ -1,9 +1,10 @@
 // The recital that's under way: its clock, and the toffee in your hand.
 import storage
 import ./rules/album { Album, Memory }
+import ./rules/bringing { Offer, demonstration, offer }
 import ./rules/outcome { judge }
 import ./rules/programme { Recital, recitals }
-import ./rules/rehearsal { perfect_plan, perform_until }
+import ./rules/rehearsal { perform_until }
 import ./rules/unwrapping { Hold, Unwrapping }
 import ./sound/speaker { Cue, Reading, Speaker }
 import ./sound/voices { Hummer }
@@ -25,7 +26,10 @@ pub type Holder = space_bar | pointer(id: Int)
 
 pub var scene = Scene.years
 pub var number = 0
-pub var toffee = fresh_toffee(0)
+
+// The recital whose toffee you've brought, which is usually this one.
+pub var toffee_number = 0
+pub var toffee = fresh_toffee(recitals[0])
 pub var is_paused = false
 pub var is_soundless = false
 var holder: Holder? = none
@@ -46,7 +50,7 @@ var lag = 0
 pub live is_demonstration = @plan is not none
 pub live is_replaying = @kept.any(move => @reach < move.to)
 pub live is_under_way = @scene == :playing and not @is_paused
-pub live recital = recitals[@number]
+pub live recital = recitals[@number].with_toffee_of(recitals[@toffee_number])
 pub live piece = @recital.piece
 pub live reach = @now + @lag
 pub live noises = @hand.noises(@reach)
@@ -67,9 +71,9 @@ live saved = storage.slot("toffee-album", Album {})
 
 pub fn memory_of(which: Recital) -> Memory? { @saved.value.by_year.get(which.year()) }
 
-fn fresh_toffee(index: Int) -> Unwrapping {
-  Unwrapping(recitals[index].wrapper, recitals[index].piece.beat)
-}
+pub fn offer_of(index: Int) -> Offer { offer(@saved.value, @number, index) }
+
+fn fresh_toffee(tonight: Recital) -> Unwrapping { Unwrapping(tonight.wrapper, tonight.piece.beat) }
 
 pub fn show_years() {
   Speaker.silence()
@@ -77,13 +81,24 @@ pub fn show_years() {
 }
 
 pub fn take_seat(index: Int) {
+  @number = index
+  @toffee_number = index
+  show_programme()
+}
+
+pub fn show_programme() {
   Speaker.silence()
   @scene = :seated
-  @number = index
-  @toffee = fresh_toffee(index)
+  @toffee = fresh_toffee(@recital)
   @plan = none
   @kept = []
   @now = 0
+}
+
+pub fn bring_toffee_of(index: Int) {
+  if @scene != :seated or offer_of(index) is :wont_fit | :locked { return }
+  @toffee_number = index
+  @toffee = fresh_toffee(@recital)
 }
 
 pub fn begin(as_demonstration: Bool = false) {
@@ -93,7 +108,7 @@ pub fn begin(as_demonstration: Bool = false) {
   @pointer_counts_from = 0
   @plan = none
   if as_demonstration {
-    @plan = perfect_plan(@piece, @recital.wrapper) else panic("every recital has a perfect plan")
+    @plan = demonstration(@number, @toffee_number) else panic("only a toffee that fits is offered")
   }
 
   start_solo(0)
@@ -122,7 +137,7 @@ pub fn retake(dropped: Int) {
 fn start_solo(from: Int) {
   clapping = Cue.applause(@hush_end, @hush_end + applause_ms)
   @is_paused = false
-  @toffee = fresh_toffee(@number)
+  @toffee = fresh_toffee(@recital)
   @holder = none
   enter(:playing, @piece.notes.map(note => Cue.bowed(note)) + [clapping], from)
 }
@@ -299,6 +314,7 @@ fn demonstrate(moves: [Hold]) {
 
 // Nothing changes the verdict once the solo is over, and you might not stay for the applause.
 fn remember() {
+  if @is_demonstration or @toffee_number != @number { return }
   (year, memory) = (@recital.year(), Memory.of(@outcome, @retakes > 0))
-  if not @is_demonstration { @saved.change(it => it.remember(year, memory)) }
+  @saved.change(it => it.remember(year, memory))
 }

@@ -123,3 +123,29 @@ pub fn begin_recital_of(year: Int) -> BrowserTab {
 
   tab
 }
+
+// The album is as if you had sat still through all seven recitals.
+pub fn open_full_album() -> BrowserTab {
+  windows = recitals.map(recital => {
+    kept = recital.piece.tune.map(tone => "{tone.place}").join(",")
+    "[{recital.year()}," + `{"is_unwrapped":false,"is_unnoticed":true,"kept":[` + kept + "]}]"
+  })
+
+  tab = open_tab("/")
+  tab.store(:local, "toffee-album", `{"by_year":[` + windows.join(",") + "]}")
+  tab.reload()
+  tab
+}
+
+pub fn choose_toffee_of(tab: BrowserTab, year: Int) {
+  options = tab.texts(css("option"))
+  tab.type("Bring", options.first_where(it => it.starts_with("{year}")) else panic("not listed"))
+}
+
+// Leaves the programme open.
+pub fn bring(toffee_year: Int, year: Int) -> BrowserTab {
+  tab = open_full_album()
+  tab.click("{year} no toffee")
+  choose_toffee_of(tab, toffee_year)
+  tab
+}

@@ -2,6 +2,12 @@
 h2 small { color: #6a5646; font-size: 0.55em; font-style: italic; white-space: nowrap }
 .story { color: inherit; font-size: 1.08em; font-style: italic }
 .controls { color: #6a5646; font-size: 0.88em }
+.for-fun { color: #86381f }
+
+.bring { display: flex; align-items: center; justify-content: center; gap: 0.6em; min-width: 0; font: inherit }
+
+/* Some phones zoom in on a field whose text is any smaller, and would stay zoomed for the solo. */
+.bring select { width: auto; min-width: 0; background-color: #fffaf0; font-size: 16px; text-overflow: ellipsis }
 
 .score { display: block; width: 100%; height: auto }
 .score rect { stroke: #2a1c1a; stroke-width: 1.2 }

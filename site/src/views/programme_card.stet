@@ -3,6 +3,7 @@ import widgets/dialog
 import ../evening
 import ../keys { ignore_repeat }
 import ../rules/music { Loudness, Note, Piece, Round }
+import ../rules/programme { recitals }
 import ../rules/unwrapping { Step, Wrapper }
 import ./glass { Pane }
 import ./stage { hue_of }
@@ -20,9 +21,13 @@ pub view ProgrammeCard() {
     <h2>"{@recital.title} " <small>{@recital.composer}</small></h2>
     <p class="story">{@recital.story}</p>
     <Score piece={@recital.piece}/>
+    <ToffeeChoice/>
     <p class="sweet"><b>"{@recital.toffee}: "</b>{describe(@recital.wrapper)}</p>
     <Legend is_stiff={@recital.wrapper.is_stiff}/>
     if @recital.advice is some(advice) { <p class="advice">{advice}</p> }
+    if @recital.brought_from is not none {
+      <p class="for-fun">"This one is just for fun. The album is only for a year’s own toffee."</p>
+    }
     <p class="controls">
       "Press anywhere, or use the space bar, as a pane crosses the gold line. Sound on."
     </p>
@@ -37,6 +42,35 @@ pub view ProgrammeCard() {
       <button class="primary" autofocus on.click={evening.begin()}>"Begin"</button>
     </div>
   </dialog.AlertDialog>
+}
+
+view ToffeeChoice() {
+  // The chosen toffee stays on the list, even if another tab empties the album.
+  live listed = List
+    .filled_by(recitals.size, index => index)
+    .filter(index => evening.offer_of(index) != :locked or index == evening.toffee_number)
+
+  if @listed.size > 1 {
+    <label class="bring">
+      "Bring"
+      <select value={evening.toffee_number} on.change={evening.bring_toffee_of(value)}>
+        for index in @listed {
+          <option value={index} disabled={evening.offer_of(index) == :wont_fit}>
+            {name_option(index)}
+          </option>
+        }
+      </select>
+    </label>
+  }
+}
+
+fn name_option(index: Int) -> Text {
+  name = "{recitals[index].year()} · {recitals[index].toffee}"
+  match evening.offer_of(index) {
+    :own => "{name} (this year’s)"
+    :wont_fit => "{name} (won’t fit this tune)"
+    else => name
+  }
 }
 
 fn describe(wrapper: Wrapper) -> Text { wrapper.steps.map(name_step).join(", ") + "." }

@@ -39,7 +39,7 @@ pub view Signs() {
     >
       <h2>"The bow waits"</h2>
       <div class="choices">
-        <button on.click={evening.take_seat(evening.number)}>"Programme"</button>
+        <button on.click={evening.show_programme()}>"Programme"</button>
         <button on.click={evening.begin()}>"Start again"</button>
         <button class="primary" autofocus on.click={evening.resume()}>"Carry on"</button>
       </div>

@@ -67,7 +67,7 @@ view Choices() {
     <button on.click={evening.hum()}>"Hum it again"</button>
     <button on.click={evening.look_back()}>"Look back"</button>
     if evening.is_demonstration {
-      <button class="primary" on.click={evening.take_seat(evening.number)}>"My turn"</button>
+      <button class="primary" on.click={evening.show_programme()}>"My turn"</button>
     } else if evening.recital.is_alone {
       <button on.click={evening.begin()}>"Try again"</button>
       <button class="primary" on.click={evening.show_years()}>"Go home"</button>
