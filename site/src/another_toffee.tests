@@ -76,6 +76,8 @@ test "the rum toffee can be opened perfectly in 1968, and the album doesn't chan
     (33_000, 33_050), (35_500, 35_550), (36_700, 36_750),
   ])
   expect Speaker.cues.size == 22 and aims(tab) == perfect
+  expect tab.is_visible("With 1972’s rum toffee in cellophane")
+  expect tab.has_text(css(".remark"), "“Well, that makes a change,” she says.")
   tab.click("All years")
   if each(false, true) { tab.reload() }
   expect tab.count(css("nav button"), showing: "no toffee") == 7
@@ -161,6 +163,8 @@ test "the first butter toffee doesn't creak in 2006, and you're still alone" {
   expect starts_of(:creak).is_empty() and tab.count(css(".gran")) == 0
   play_to_the_end()
   expect aims(tab) == "Toffee unwrapped, Nobody turned round, You hum 22 of 22 notes"
+  expect tab.is_visible("With 1968’s butter toffee in waxed paper")
+  expect tab.is_visible("You have all of it. She would have said that it made a change.")
   tab.click("Go home")
   expect tab.texts(css("nav button:last-child")) == ["2006 no toffee"]
 }
@@ -176,6 +180,7 @@ test "choosing the year's own toffee again brings back its advice, and the album
   retake_from(tab, 5)
   play(tab, first_recital_holds[4..])
   expect tab.is_visible("Walking home, 1968 · 2 retakes") and aims(tab) == perfect
+  expect tab.count(css(".brought")) == 0 and tab.has_text(css(".remark"), "come again next year")
   tab.click("All years")
   expect tab.texts(css("nav button:first-child")) == ["1968 perfect retaken"]
 }

@@ -18,6 +18,7 @@
 .verdict > * { margin: 0 }
 
 h2 { color: var(--gold); font-size: 0.8em; letter-spacing: 0.16em; text-transform: uppercase; outline: none }
+.verdict > .brought { margin-top: -0.5em; color: var(--faded); font-size: 0.9em }
 .remark { font-size: 1.3em; font-style: italic; line-height: 1.25; text-wrap: balance }
 
 ul { display: flex; flex-wrap: wrap; justify-content: center; gap: 0.1em 1.5em; padding: 0 0 0.4em }

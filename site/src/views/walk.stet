@@ -41,6 +41,9 @@ view Verdict() {
       "Walking home, {evening.recital.year()}"
       if evening.retakes > 0 { " · {evening.retakes.with_noun("retake", "retakes")}" }
     </h2>
+    if evening.recital.brought_from is some(year) {
+      <p class="brought">"With {year}’s {evening.recital.toffee.lower_ascii()}"</p>
+    }
     <p class="remark">{remark()}</p>
     <ul>
       <Aim is_met={@outcome.is_unwrapped}>
