@@ -203,3 +203,84 @@ test "every way of starting again keeps the toffee" {
   expect starts_of(:creak) == [5170] and tab.count(css(".toffee.tartan")) == 1
   expect tab.texts(css(".next-move li")) == ["tap", "tap", "hold", "tap", "hold", "tap"]
 }
+
+test "a toffee can be chosen by keyboard alone, which passes over those that won't fit" {
+  set_time_limit(120s)
+  tab = open_full_album()
+  tab.click("1977 no toffee")
+
+  // Measuring moves the test to Chromium, where the list is the browser's own.
+  expect tab.bounding_box("Bring").width > 0.0
+  for key in ["shift+tab", "shift+tab", "shift+tab", "down", "down"] { tab.press(key) }
+
+  expect tab.is_focused("Bring") and sweet(tab).starts_with("Butter toffee, its paper stiff")
+  for key in ["tab", "tab", "tab", "space"] { tab.press(key) }
+
+  hold(tab, 4500, 4550)
+  expect starts_of(:creak) == [5010]
+}
+
+test "an upright phone shows the choice and Begin together, even on the longest programme" {
+  set_time_limit(120s)
+  tab = bring(each(1996, 2006), 1996)
+  tab.resize(360, 640)
+  for target in [css("select"), css("button.primary")] {
+    box = tab.bounding_box(target)
+    expect box.x >= 0.0 and box.x + box.width <= 360.0 and box.y + box.height <= 640.0
+  }
+
+  expect not tab.overflows_horizontally(css("dialog"))
+}
+
+test "another tab emptying the album neither changes the toffee nor lets its evening be saved" {
+  tab = bring(1972, 1968)
+  tab.store(:local, "toffee-album", `{"by_year":[]}`)
+  expect tab.count(css("option")) == 2 and sweet(tab).starts_with("Rum toffee")
+  tab.click("Begin")
+  play_to_the_end()
+  expect tab.is_visible("With 1972’s rum toffee in cellophane")
+  expect tab.stored(:local, "toffee-album") == `{"by_year":[]}`
+}
+
+test "a retake with another toffee isn't saved, even if you then go back to the year's own" {
+  tab = bring(1985, 1968)
+  album = tab.stored(:local, "toffee-album")
+  tab.click("Begin")
+  finish_and_look_back(tab, [(4500, 4550)])
+  retake_from(tab, 1)
+
+  // These open the toffee, so the evening would be better than the one in the album.
+  for (from, to) in [
+    (4500, 4550), (7000, 7050), (8000, 14_000), (15_000, 15_050), (16_000, 16_050),
+  ] {
+    hold(tab, from, to)
+  }
+
+  expect tab.count(css(".toffee.eaten")) == 1
+  play_to(recitals[0].piece.end + each(-1, 0))
+  for button in ["Pause", "Programme"] { tab.click(button) }
+
+  choose_toffee_of(tab, 1968)
+  play_to_the_end()
+  expect tab.stored(:local, "toffee-album") == album
+}
+
+test "every toffee that's offered is the one that's drawn, sounded and judged" {
+  set_time_limit(120s)
+  tonight = recitals[each(0..recitals.size)]
+  tab = open_full_album()
+  tab.click("{tonight.year()} no toffee")
+  for other in recitals {
+    if tonight.year() == 1977 and other.year() is 1972 | 1996 | 2005 { continue }
+    choose_toffee_of(tab, other.year())
+    expect sweet(tab).starts_with(other.toffee)
+    tab.click("Show me how")
+    expect tab.count(css(".toffee.{other.paper.name}")) == 1
+    expect starts_of(:crackle).size == other.wrapper.steps.count(step => step == :twist)
+    moves = Speaker.noises.count(noise => noise.kind != :creak)
+    expect starts_of(:creak).size == (if other.wrapper.is_stiff { moves } else { 0 })
+    play_to_the_end()
+    expect tab.count(css(".verdict .met")) == 3
+    tab.click("My turn")
+  }
+}

@@ -3,11 +3,12 @@
 import random
 import test_tabs { BrowserTab, css }
 import ./helpers {
-  FakeSpeaker, begin_recital_of, finish_and_look_back, hold, play_to, play_to_the_end, retake_from,
+  FakeSpeaker, begin_recital_of, bring, finish_and_look_back, hold, play_to, play_to_the_end,
+  retake_from,
 }
 import ./rules/listening { Noise }
 import ./rules/music { Note }
-import ./rules/programme { recitals }
+import ./rules/programme { Recital, recitals }
 import ./sound/speaker { Speaker }
 
 with test_tabs, Speaker = FakeSpeaker {}
@@ -94,8 +95,24 @@ test "the heads, the humming and the slips follow from what the speaker was sent
   set_time_limit(120s)
   recital = recitals[each(0..recitals.size)]
   Speaker.lag = each(0, 25, 200)
-  tab = begin_recital_of(recital.year())
+  expect_verdict_to_follow(begin_recital_of(recital.year()), recital)
+}
 
+// Each recital gets a toffee whose stiffness isn't that of its own.
+fn begin_with_another_toffee(recital: Recital) -> BrowserTab {
+  tab = bring(if recital.wrapper.is_stiff { 1977 } else { 1985 }, recital.year())
+  tab.click("Begin")
+  tab
+}
+
+test "they follow from it with another year's toffee too" {
+  set_time_limit(120s)
+  recital = recitals[each(0..recitals.size)]
+  Speaker.lag = 25
+  expect_verdict_to_follow(begin_with_another_toffee(recital), recital)
+}
+
+fn expect_verdict_to_follow(tab: BrowserTab, recital: Recital) {
   // Doing the same each time round is the likeliest way to lose a note.
   for round in recital.piece.rounds {
     play_to(round.start)
@@ -144,7 +161,16 @@ test "an evening that's retaken twice is just like its moves played straight thr
   set_time_limit(120s)
   year = recitals[each(0..recitals.size)].year()
   Speaker.lag = year % 3 * 100
-  tab = begin_recital_of(year)
+  expect_retakes_to_match(begin_recital_of(year), year)
+}
+
+test "so is one with another year's toffee" {
+  set_time_limit(120s)
+  recital = recitals[each(0..recitals.size)]
+  expect_retakes_to_match(begin_with_another_toffee(recital), recital.year())
+}
+
+fn expect_retakes_to_match(tab: BrowserTab, year: Int) {
   var moves = play_at_random(tab, u64(year))
   for take_number in 1..=2 {
     finish_and_look_back(tab, [])
