@@ -1,6 +1,7 @@
 import site
 import ./evening
 import ./keys { ignore_repeat }
+import ./rules/album { Album }
 import ./rules/rehearsal { perform_until }
 import ./rules/unwrapping { Unwrapping }
 import ./sound/speaker { Speaker }
@@ -26,6 +27,10 @@ claim never uses Speaker.cut_short except [evening.let_go]
 // a retake, whose kept moves have the times that they had before.
 claim never uses evening.take_hold except [evening.press, evening.demonstrate, evening.retake]
 claim never uses evening.let_go except [evening.let_go_now, evening.demonstrate, evening.retake]
+
+// Only this changes the album, and it can't be called with another year's toffee.
+claim never uses Album.remember except [evening.save_window]
+claim never uses Storage.set except [evening.save_window]
 
 fn hear_key_down(event: KeyEvent) {
   ignore_repeat(event)

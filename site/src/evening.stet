@@ -67,6 +67,9 @@ pub live hand = match @plan {
   none => @toffee
 }
 
+// Whatever happens, the toffee in your hand is the one on the programme.
+tested claim @toffee.wrapper == @recital.wrapper and @toffee.beat == @piece.beat
+
 live saved = storage.slot("toffee-album", Album {})
 
 pub fn memory_of(which: Recital) -> Memory? { @saved.value.by_year.get(which.year()) }
@@ -96,6 +99,11 @@ pub fn show_programme() {
 }
 
 pub fn bring_toffee_of(index: Int) {
+  // The toffee can't be swapped once an evening has begun.
+  claim if old @scene != :seated {
+    @toffee_number == old @toffee_number and @toffee == old @toffee
+  }
+
   if @scene != :seated or offer_of(index) is :wont_fit | :locked { return }
   @toffee_number = index
   @toffee = fresh_toffee(@recital)
@@ -135,6 +143,11 @@ pub fn retake(dropped: Int) {
 }
 
 fn start_solo(from: Int) {
+  // Every take starts with the programme's toffee, and with tonight's beat for its creaks.
+  claim before enter(_, _, _) {
+    @toffee.wrapper == @recital.wrapper and @toffee.beat == @piece.beat
+  }
+
   clapping = Cue.applause(@hush_end, @hush_end + applause_ms)
   @is_paused = false
   @toffee = fresh_toffee(@recital)
@@ -314,7 +327,13 @@ fn demonstrate(moves: [Hold]) {
 
 // Nothing changes the verdict once the solo is over, and you might not stay for the applause.
 fn remember() {
-  if @is_demonstration or @toffee_number != @number { return }
+  if not @is_demonstration and @toffee_number == @number { save_window() }
+}
+
+fn save_window() {
+  // The album is only for a year's own toffee.
+  proved require @toffee_number == @number
+
   (year, memory) = (@recital.year(), Memory.of(@outcome, @retakes > 0))
   @saved.change(it => it.remember(year, memory))
 }

@@ -25,6 +25,13 @@ pub fn demonstration(number: Int, toffee_number: Int) -> List<Hold>? {
 pub type Offer = own | offered | wont_fit | locked
 
 pub fn offer(album: Album, number: Int, toffee_number: Int) -> Offer {
+  claim (result == :own) == (toffee_number == number)
+  claim (result == :offered)
+    == (toffee_number != number
+      and album.by_year.has(recitals[number].year())
+      and album.by_year.has(recitals[toffee_number].year())
+      and demonstration(number, toffee_number) is not none)
+
   if toffee_number == number { return :own }
   if not (has_window(album, number) and has_window(album, toffee_number)) { return :locked }
   if demonstration(number, toffee_number) is none { :wont_fit } else { :offered }

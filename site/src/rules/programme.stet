@@ -20,13 +20,25 @@ pub data Recital {
   // What's said on the way home, if all went well.
   parting: Text,
   is_alone: Bool = false,
-  // The year that the toffee comes from, if it isn't this one's own.
-  brought_from: Int? = none,
+  is_toffee_brought: Bool = false,
 }
 
 pub fn Recital.year(self) -> Int { birth_year + @age }
 
 pub fn Recital.with_toffee_of(self, other: Recital) -> Recital {
+  claim if other.age == @age { result == self }
+  claim if other.age != @age {
+    result.toffee == other.toffee
+      and result.paper == other.paper
+      and result.wrapper == other.wrapper
+      and result.advice is none
+      and result.is_toffee_brought
+  }
+
+  // The music, the story and the company are always the year's own.
+  claim result.age == @age and result.title == @title and result.composer == @composer
+  claim result.piece == @piece and result.story == @story and result.is_alone == @is_alone
+
   if other.age == @age { return self }
   Recital {
     ..self,
@@ -39,7 +51,7 @@ pub fn Recital.with_toffee_of(self, other: Recital) -> Recital {
     } else {
       "“Well, that makes a change,” she says. “And I never heard a thing but the tune.”"
     },
-    brought_from: other.year(),
+    is_toffee_brought: true,
   }
 }
 

@@ -25,7 +25,7 @@ pub view ProgrammeCard() {
     <p class="sweet"><b>"{@recital.toffee}: "</b>{describe(@recital.wrapper)}</p>
     <Legend is_stiff={@recital.wrapper.is_stiff}/>
     if @recital.advice is some(advice) { <p class="advice">{advice}</p> }
-    if @recital.brought_from is not none {
+    if @recital.is_toffee_brought {
       <p class="for-fun">"This one is just for fun. The album is only for a year’s own toffee."</p>
     }
     <p class="controls">

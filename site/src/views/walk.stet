@@ -1,6 +1,7 @@
 // The walk home, with the tune hummed and its window hanging in the sky.
 import icons { Icon }
 import ../evening
+import ../rules/programme { recitals }
 import ./rose { Rose }
 import ./stage { Layer }
 import ./street { Street, Walkers }
@@ -41,7 +42,8 @@ view Verdict() {
       "Walking home, {evening.recital.year()}"
       if evening.retakes > 0 { " · {evening.retakes.with_noun("retake", "retakes")}" }
     </h2>
-    if evening.recital.brought_from is some(year) {
+    if evening.recital.is_toffee_brought {
+      year = recitals[evening.toffee_number].year()
       <p class="brought">"With {year}’s {evening.recital.toffee.lower_ascii()}"</p>
     }
     <p class="remark">{remark()}</p>
