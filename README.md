@@ -67,7 +67,7 @@ The toffee that the programme shows is the one that's drawn, sounded and judged,
 - The music, the story and the company stay the year's own. The advice is left out, a perfect evening gets parting words that suit any toffee, and the walk home names the one that you brought.
 - An evening with another year's toffee never changes the album, and the programme says so.
 - The choice lasts until you open a year from the album or by "The years pass". It isn't saved.
-- **Three of the 42 pairings can't be chosen.** The spec says that every piece must allow the toffee, an undisturbed audience and the whole tune, and 1977's Greensleeves has too few strong notes for the twists of 1972, 1996 or 2005. Its programme lists those toffees, disabled, and says that they won't fit.
+- **Three of the 42 pairings can't be chosen.** The spec says that every piece must allow the toffee, an undisturbed audience and the whole tune, and 1977's Greensleeves has too few strong notes for the twists of 1972, 1996 or 2005. Its programme lists those toffees, disabled, and says that they won't fit. Two others are possible but tight: the toffee penny in 1972, and the salt caramel in 1977.
 
 ## What's proved, and what's tested
 
@@ -83,6 +83,8 @@ The toffee that the programme shows is the one that's drawn, sounded and judged,
 - There's exactly one slip for each noise that turns heads. There's exactly one for each gap in the humming too, so long as the violin plays every note of the tune. Each slip has the time, reason and noise that the rules above give, and they're in that order. That the seven solos play every note, in order of time, is only tested.
 - The move that a noise is put down to was pressed just as that noise began, or for a creak, let go a beat before.
 - Every hold is either recorded as a move or changes nothing. Making the recorded moves on a fresh toffee gives the very same toffee, with the same noises. That the page keeps the right moves, and makes them, is only tested.
+- A recital with another year's toffee has that toffee's name, paper and wrapper, no advice, and its own music, story and company. With its own toffee, it's unchanged.
+- Another year's toffee is on offer exactly when both years have windows and the search found a way to open it perfectly. That the programme lets you choose just those is only tested.
 
 **Proved of the page's handlers,** if pages run as Stet's experimental model says:
 
@@ -90,20 +92,24 @@ The toffee that the programme shows is the one that's drawn, sounded and judged,
 - A press, a release or a pause is judged at the soonest moment that the speaker says it can sound. No move is judged earlier than that, apart from those that a retake keeps.
 - No press counts before the music's start, or before every kept move has been let go. Where a retake's music starts is only tested.
 - No press makes a noise or undoes any of the wrapper during a pause, or while the speaker says that its sound isn't running. That it says so at the right times is only tested.
+- Every evening and retake starts with the chosen wrapper and tonight's beat, and choosing does nothing unless the programme is open. That the toffee in your hand stays the chosen one is only tested, after every event of every page test, and so is which buttons keep the choice.
+- Nothing is saved while another year's toffee is chosen.
 
 The proofs stop at the speaker and at the views. They don't say what comes out of the one, or what the others draw.
 
-**Checked on every call:** the search judges its own plan, and offers it only if it's perfect.
+**Checked on every call:** each of the two searches judges its own plan, and offers it only if it's perfect. They run when the page is built.
 
 **Only tested:**
 
 - Each of the seven recitals allows an unwrapped toffee, an undisturbed audience and a complete melody. A search finds a way, and a page test plays all seven.
 - Each also has a way that works when every press and release is up to 100 ms out. The way that "Show me how" takes is tighter: it can be moved by 100 ms as a whole, but separate slips are checked only up to 8 ms.
+- So do the 39 pairings that can be chosen, and a page test watches "Show me how" in each. Those ways can be moved by 100 ms as a whole, apart from the two tight ones, which have 25 ms and 50 ms. Separate slips aren't checked.
+- The other three pairings have no way. A count of the room for their twists, which shares nothing with the search, agrees. The search also finds a way through random pieces that are built to have one.
 - A demonstration sounds just its plan, however slowly the page is drawn.
-- The page judges the recital that it played, hums the verdict's notes and lists its slips. Random gestures in all seven are compared with a plain model that sees only what the speaker was sent.
-- A retaken evening has the noises, verdict, slips and humming of the same moves played straight through, for random evenings in all seven, each retaken twice. On the real speaker, six retakes are silent until their music starts, and then match recordings of straight play, even if they start within a note or a noise, or are interrupted.
+- The page judges the recital that it played, hums the verdict's notes and lists its slips. Random gestures in all seven, each with its own toffee and with one other, are compared with a plain model that sees only what the speaker was sent.
+- A retaken evening has the noises, verdict, slips and humming of the same moves played straight through, for random evenings in all seven, each retaken twice, with its own toffee and with one other. On the real speaker, six retakes are silent until their music starts, and then match recordings of straight play, even if they start within a note or a noise, or are interrupted.
 - An abandoned retake leaves the album alone, and an album from before retakes still opens.
-- The real speaker plays what it's sent. The scripts in test/ record the built page through a stand-in for the audio device. They check where sounds and silences fall, the pitch and loudness of each violin note in 1968, the pitches of both hummers, the three noises, quick taps, pausing, leaving, the speaker's delay and the echo.
+- The real speaker plays what it's sent. The scripts in test/ record the built page through a stand-in for the audio device. They check where sounds and silences fall, the pitch and loudness of each violin note in 1968, the pitches of both hummers, the three noises, the creaks of a toffee that was brought, quick taps, pausing, leaving, the speaker's delay and the echo.
 - The game pauses when the browser stops the sound, and not for a slow start. A pause is silent even if the browser restarts the sound, and the rest of the recital then matches one that was never stopped. These stops are made by a script, on the stand-in and on Chromium's own audio clock. A real one, such as a phone call, hasn't been tried.
 - In each solo, any 10 ms that's said to hide a noise measures louder than that noise's average. A steady note that doesn't hide it measures quieter, over 100 ms. A crackle's single snaps are louder than its average. Noises that overlap are judged one at a time, but only one of each kind sounds at once, and a rustle and a creak together measure less than a steady firm note.
 - The violin and the humming are in tune, at every pitch that's played. The sound has been measured, but nobody has yet listened to it.
@@ -111,8 +117,9 @@ The proofs stop at the speaker and at the views. They don't say what comes out o
 
 ## The code
 
-- site/src/rules has the music, the wrapper, the judging, the slips and the search, with no vars or views. To add a recital, write it in pieces.stet and programme.stet, and the tests will say whether it can be played perfectly. They also need a way through it in `roomy_plans`.
+- site/src/rules has the music, the wrapper, the judging, the slips and the searches, with no vars or views. To add a recital, write it in pieces.stet and programme.stet, and the tests will say whether it can be played perfectly. They also need a way through it in `roomy_plans`, and list the toffees that won't fit it.
+- rehearsal.stet finds a recital's own demonstration, and fitting.stet finds one for another year's toffee. The second finds more, but its ways differ, so using it for both would change the seven demonstrations.
 - site/src/sound makes the samples, and plays them through the `Speaker` port, which is also the game's clock.
 - site/src/evening.stet has the state, and site/src/views draws it.
 
-It uses Stet's look, dialogs and icons, and extra/zoomable for the glass that you look back on. It leaves out widgets/shortcuts, which hears a key being pressed but not let go, and widgets/toasts, since the one error message belongs in the programme beside the button that caused it. The slips and moves are lists to choose from, in a fixed order, so they don't use extra/data_table, and the moves are radio buttons, which need no widgets/list_keys.
+It uses Stet's look, dialogs and icons, and extra/zoomable for the glass that you look back on. It leaves out widgets/shortcuts, which hears a key being pressed but not let go, and widgets/toasts, since the one error message belongs in the programme beside the button that caused it. The slips and moves are lists to choose from, in a fixed order, so they don't use extra/data_table, and the moves are radio buttons, which need no widgets/list_keys. The toffee is chosen with the browser's own list, since seven plain names need no widgets/combobox.
