@@ -71,40 +71,40 @@ The toffee that the programme shows is the one that's drawn, sounded and judged,
 
 ## What's proved, and what's tested
 
-**Proved,** for any music and any noises (unless their times overflow a 64-bit number):
+**Proved of the rules,** for any music and any noises (unless their times overflow a 64-bit number):
 
-- The verdict counts a turn of heads for each noise that has even a millisecond with no loud enough note over it, and for no other. Nothing hides in a silence or under a soft note.
-- The verdict's humming has exactly those notes of the tune that were played at least once with no noise over them, in order. Each has the pitch and length that the violin gave it, before it's moved down into the hummer's voice.
-- Covering a note that's chosen for a heart loses it from the humming. A noise that covers just one note, which has no heart, loses nothing.
+- Heads turn once for each noise that has even a millisecond with no loud enough note sounding or ringing over it, and for no other. Nothing hides in a silence or under a soft note.
+- The humming has exactly those notes of the tune that were played at least once with no noise over them, in order. Each has the pitch and length that the violin gave it, before it's moved down into the hummer's voice.
+- Covering a note that has a heart loses it from the humming. A noise that covers just one note, which has no heart, loses nothing.
 - Every noise outlasts a note's ring, so it either turns heads or covers a note.
-- Each twist that's undone has made a crackle, at least 450 ms after the one before. Once its edge is found, a peel gets exactly as far as it has rustled. The toffee is open only when all of that is done.
+- Each twist that's undone has made a crackle, and no twist comes too soon after the one before. Once its edge is found, a peel gets exactly as far as it has rustled. The toffee is open only when every twist and peel is done.
 - A stiff wrapper creaks exactly a beat after it's let go, and letting go of any other brings no creak.
-- The album keeps the better of two evenings, by the toffee, then the count of notes, then whether heads turned, then whether it was played straight through. So no evening that it's given makes a window worse. It leaves the other years alone. Turning a verdict into an entry is only tested.
-- There's exactly one slip for each noise that turns heads. There's exactly one for each gap in the humming too, so long as the violin plays every note of the tune. Each slip has the time, reason and noise that the rules above give, and they're in that order. That the seven solos play every note, in order of time, is only tested.
-- The move that a noise is put down to was pressed just as that noise began, or for a creak, let go a beat before.
-- Every hold is either recorded as a move or changes nothing. Making the recorded moves on a fresh toffee gives the very same toffee, with the same noises. That the page keeps the right moves, and makes them, is only tested.
+- The album keeps the better of two evenings, by the toffee, then the count of notes, then whether heads turned, then whether it was played straight through. So no window ever gets worse, and the other years are left alone. That an evening is entered correctly, and saved, is only tested.
+- There's exactly one slip for each noise that turns heads. There's exactly one for each gap in the humming too, so long as the violin plays every note of the tune. Each slip has the time, reason and noise that "Looking back" gives above, and they're in that order. That the seven solos play every note, in order of time, is only tested.
+- A noise is put down to a move that was pressed just as it began, or for a creak, let go a beat before.
+- Making an evening's moves again on a fresh toffee leaves it just as far unwrapped, with the same noises. That a retake keeps the right moves, and makes them, is only tested.
 - A recital with another year's toffee has that toffee's name, paper and wrapper, no advice, and its own music, story and company. With its own toffee, it's unchanged.
-- Another year's toffee is on offer exactly when both years have windows and the search found a way to open it perfectly. That the programme lets you choose just those is only tested.
+- Another year's toffee is on offer exactly when both years have windows and there's a demonstration to show. That it's the right demonstration for that toffee and tune, and that the programme lets you choose just the toffees on offer, is only tested.
 
-**Proved of the page's handlers,** if pages run as Stet's experimental model says:
+**Proved of the page,** if pages run as Stet's experimental model says:
 
 - The speaker is sent each noise that the wrapper makes, and each early end of a rustle, and no others.
-- A press, a release or a pause is judged at the soonest moment that the speaker says it can sound. No move is judged earlier than that, apart from those that a retake keeps.
-- No press counts before the music's start, or before every kept move has been let go. Where a retake's music starts is only tested.
+- When you press or let go, it's judged at the soonest moment that the speaker says it can sound. No move is judged earlier than that, apart from those that a retake keeps. That lifting your finger or pausing does let go is only tested.
+- No press counts before the music's start, or before every move that a retake keeps has been let go. Where a retake's music starts is only tested.
 - No press makes a noise or undoes any of the wrapper during a pause, or while the speaker says that its sound isn't running. That it says so at the right times is only tested.
-- Every evening and retake starts with the chosen wrapper and tonight's beat, and choosing does nothing unless the programme is open. That the toffee in your hand stays the chosen one is only tested, after every event of every page test, and so is which buttons keep the choice.
+- Every evening and retake starts with the programme's wrapper and tonight's beat, and you can choose a toffee only while the programme is open. That the programme has the toffee you chose, and that it stays in your hand whichever buttons you use, is only tested.
 - Nothing is saved while another year's toffee is chosen.
 
-The proofs stop at the speaker and at the views. They don't say what comes out of the one, or what the others draw.
+The proofs don't say what comes out of the speaker, or what's drawn. Nor do they check the lengths of time given above, such as the 450 ms between twists or a note's ring of 100 ms. All of that is only tested.
 
-**Checked on every call:** each of the two searches judges its own plan, and offers it only if it's perfect. They run when the page is built.
+**Checked when the page is built:** each demonstration is played through and judged, and is used only if it's perfect.
 
 **Only tested:**
 
 - Each of the seven recitals allows an unwrapped toffee, an undisturbed audience and a complete melody. A search finds a way, and a page test plays all seven.
 - Each also has a way that works when every press and release is up to 100 ms out. The way that "Show me how" takes is tighter: it can be moved by 100 ms as a whole, but separate slips are checked only up to 8 ms.
-- So do the 39 pairings that can be chosen, and a page test watches "Show me how" in each. Those ways can be moved by 100 ms as a whole, apart from the two tight ones, which have 25 ms and 50 ms. Separate slips aren't checked.
-- The other three pairings have no way. A count of the room for their twists, which shares nothing with the search, agrees. The search also finds a way through random pieces that are built to have one.
+- Each of the 39 pairings that can be chosen has a perfect way too, and a page test watches "Show me how" in each. Those ways can be moved by 100 ms as a whole, apart from the two tight ones, which have 25 ms and 50 ms. Separate slips aren't checked.
+- The other three pairings have no perfect way. A count of the room for their twists, which shares nothing with the search, agrees. The search also finds a way through random pieces that are built to have one.
 - A demonstration sounds just its plan, however slowly the page is drawn.
 - The page judges the recital that it played, hums the verdict's notes and lists its slips. Random gestures in all seven, each with its own toffee and with one other, are compared with a plain model that sees only what the speaker was sent.
 - A retaken evening has the noises, verdict, slips and humming of the same moves played straight through, for random evenings in all seven, each retaken twice, with its own toffee and with one other. On the real speaker, six retakes are silent until their music starts, and then match recordings of straight play, even if they start within a note or a noise, or are interrupted.
