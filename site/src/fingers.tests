@@ -1,0 +1,48 @@
+// A browser sends no click for a tap that's made while another finger is down.
+import test_tabs { BrowserTab, css }
+import ./helpers { FakeSpeaker, open_full_album, play_to, play_to_the_end }
+import ./rules/listening { Noise }
+import ./sound/speaker { Speaker }
+
+with test_tabs, Speaker = FakeSpeaker {}
+
+fn ready_to_peel_on_a_phone() -> BrowserTab {
+  tab = open_full_album()
+  tab.resize(390, 800)
+  for button in ["1977 no toffee", "Begin"] { tab.click(button) }
+
+  play_to(3600)
+  tab
+}
+
+fn touch_picture(tab: BrowserTab, finger: Int) {
+  tab.finger_down(css("#chapel"), 40.0 * F64(finger), 400.0, finger: finger)
+}
+
+fn touch_pause(tab: BrowserTab, finger: Int) {
+  tab.finger_down("Pause", 15.0, 15.0, finger: finger)
+}
+
+fn is_paused_after_one_rustle(tab: BrowserTab) -> Bool {
+  tab.is_visible("The bow waits")
+    and Speaker.is_paused
+    and Speaker.noises == [Noise { kind: :rustle, start: 3600, end: 5000 }]
+}
+
+test "a second finger can tap Pause while the first is peeling" {
+  set_time_limit(120s)
+  tab = ready_to_peel_on_a_phone()
+  touch_picture(tab, 1)
+  play_to(5000)
+  touch_pause(tab, 2)
+  tab.finger_up(finger: 2)
+  expect is_paused_after_one_rustle(tab)
+  test_tabs.wait(2s)
+  tab.finger_up(finger: 1)
+  expect is_paused_after_one_rustle(tab)
+  tab.click("Carry on")
+  play_to(7000)
+  expect Speaker.noises.size == 1
+  play_to_the_end()
+  expect tab.is_visible("Nobody turned round") and tab.is_visible("She hums 37 of 37 notes")
+}
