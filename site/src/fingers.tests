@@ -46,3 +46,50 @@ test "a second finger can tap Pause while the first is peeling" {
   play_to_the_end()
   expect tab.is_visible("Nobody turned round") and tab.is_visible("She hums 37 of 37 notes")
 }
+
+test "a tap on Pause pauses and lets go whatever else is down, and lifting that does nothing" {
+  set_time_limit(120s)
+  tab = ready_to_peel_on_a_phone()
+  holder = each("finger", "space", "mouse")
+  match holder {
+    "finger" => touch_picture(tab, 1)
+    "space" => tab.key_down("space")
+    else => {
+      tab.point_at(css("#chapel"), 0.0, 400.0)
+      tab.pointer_down()
+    }
+  }
+
+  play_to(5000)
+  other = each("nowhere", "there first", "there second", "on Pause too")
+  if other == "there first" { touch_picture(tab, 3) }
+  touch_pause(tab, 2)
+  if other == "there second" { touch_picture(tab, 3) }
+  if other == "on Pause too" { touch_pause(tab, 3) }
+  tab.finger_up(finger: 2)
+  expect is_paused_after_one_rustle(tab)
+
+  if other != "nowhere" { tab.finger_up(finger: 3) }
+  match holder {
+    "finger" => tab.finger_up(finger: 1)
+    "space" => tab.key_up("space")
+    else => tab.pointer_up()
+  }
+
+  expect is_paused_after_one_rustle(tab) and tab.is_focused("Carry on")
+}
+
+test "a finger that slides off Pause, or onto it, doesn't pause" {
+  set_time_limit(120s)
+  tab = ready_to_peel_on_a_phone()
+  touch_picture(tab, 1)
+  touch_pause(tab, 2)
+  tab.finger_move("Pause", -100.0, 200.0, finger: 2)
+  tab.finger_up(finger: 2)
+  tab.finger_move("Pause", 15.0, 15.0, finger: 1)
+  play_to(5000)
+  tab.finger_up(finger: 1)
+  expect not Speaker.is_paused
+  tab.tap("Pause")
+  expect is_paused_after_one_rustle(tab)
+}
