@@ -26,9 +26,7 @@ pub view Signs() {
     if evening.is_demonstration {
       <button class="primary" on.click={evening.begin()}>"My turn"</button>
     }
-    <button class="ghost icon" aria-label="Pause" on.click={evening.pause()}>
-      <Icon name={icons.pause}/>
-    </button>
+    <PauseButton/>
   </header>
   if evening.is_paused {
     <dialog.AlertDialog
@@ -45,4 +43,28 @@ pub view Signs() {
       </div>
     </dialog.AlertDialog>
   }
+}
+
+// A browser sends no click while another finger is down, so this button hears its own taps.
+view PauseButton() {
+  <button
+    class="ghost icon"
+    aria-label="Pause"
+    on.click={evening.pause()}
+    on.pointerup={if ends_a_tap(event) { evening.pause() }}
+    // A lone finger's click would land behind the card, and take the focus from "Carry on".
+    on.touchstart.prevent={}
+  >
+    <Icon name={icons.pause}/>
+  </button>
+}
+
+// How many pixels outside a button a tap may end. A finger that's further off has slid away.
+const fingertip = 16.0
+
+fn ends_a_tap(lift: PointerEvent) -> Bool {
+  (lift.touch or lift.pen)
+    and lift.button == 0
+    and -fingertip <= lift.x <= lift.width + fingertip
+    and -fingertip <= lift.y <= lift.height + fingertip
 }
