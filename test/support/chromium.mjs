@@ -37,7 +37,13 @@ function connect(browser) {
 }
 
 // Runs `prepare` before the page's own script and `steps` after it, and returns what `steps` does.
-export async function inPage(folder, prepare, steps) {
+export function inPage(folder, prepare, steps) {
+  return withPage(folder, prepare, ({ run }) => run(steps))
+}
+
+// `drive` runs here and not in the page. It can `tell` the browser a command, `run` a function in
+// the page, and `reload` it.
+export async function withPage(folder, prepare, drive) {
   const server = await serve(folder)
   const profile = await mkdtemp(join(tmpdir(), "toffee-"))
 
@@ -45,7 +51,7 @@ export async function inPage(folder, prepare, steps) {
   const browser = spawn(
     process.env.CHROME_PATH ?? "chromium",
     ["--headless", "--no-sandbox", "--remote-debugging-pipe", `--user-data-dir=${profile}`],
-    { stdio: ["ignore", "ignore", "ignore", "pipe", "pipe"], timeout: 180_000 },
+    { stdio: ["ignore", "ignore", "ignore", "pipe", "pipe"], timeout: 540_000 },
   )
   const send = connect(browser)
   try {
@@ -54,15 +60,19 @@ export async function inPage(folder, prepare, steps) {
     const tell = (method, params) => send(method, params, sessionId)
     await tell("Page.enable")
     await tell("Page.addScriptToEvaluateOnNewDocument", { source: `(${prepare})()` })
-    await tell("Page.navigate", { url: `http://127.0.0.1:${server.address().port}/` })
-    const { result, exceptionDetails } = await tell("Runtime.evaluate", {
-      expression: `(${steps})()`,
-      awaitPromise: true,
-      returnByValue: true,
-      userGesture: true,
-    })
-    if (exceptionDetails) throw new Error(exceptionDetails.exception.description)
-    return result.value
+    const reload = () => tell("Page.navigate", { url: `http://127.0.0.1:${server.address().port}/` })
+    const run = async (steps) => {
+      const { result, exceptionDetails } = await tell("Runtime.evaluate", {
+        expression: `(${steps})()`,
+        awaitPromise: true,
+        returnByValue: true,
+        userGesture: true,
+      })
+      if (exceptionDetails) throw new Error(exceptionDetails.exception.description)
+      return result.value
+    }
+    await reload()
+    return await drive({ tell, run, reload })
   } finally {
     send("Browser.close")
     await once(browser, "exit")

@@ -2,7 +2,7 @@
 import { inPage } from "./chromium.mjs"
 
 // The page gets an audio context that records, and whose clock moves only when it's told to.
-function recordInsteadOfPlaying(hasEcho) {
+export function recordInsteadOfPlaying(hasEcho) {
   window.AudioContext = class extends OfflineAudioContext {
     currentTime = 0
     baseLatency = 0.01
@@ -52,7 +52,7 @@ function recordInsteadOfPlaying(hasEcho) {
   if (!hasEcho) ConvolverNode.prototype.connect = () => {}
 }
 
-function fillAlbum(years) {
+export function fillAlbum(years) {
   const memory = { is_unwrapped: false, is_unnoticed: true, kept: [] }
   const by_year = years.map((year) => [year, memory])
   localStorage.setItem("toffee-album", JSON.stringify({ by_year }))
