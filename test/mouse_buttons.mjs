@@ -29,3 +29,57 @@ await play(async (hands) => {
     await hands.click("All years")
   }
 })
+
+// Wanders at random, with any buttons down. The model knows only of the main one.
+await play(async (hands) => {
+  let seed = 1
+  const choose = (choices) => choices[(seed = (seed * 16_807) % 2_147_483_647) % choices.length]
+  await hands.click("1977")
+  await hands.begin("Begin")
+  const places = {
+    picture: await hands.middleOf("#chapel"),
+    pause: await hands.middleOf("button", "Pause"),
+    outside: { x: -50, y: 200 },
+  }
+
+  // The first peel outlasts each walk, and a step outlasts the shortest rustle.
+  for (let walk = 0; walk < 24; walk++) {
+    const [down, steps, rustles] = [new Set(), [], []]
+    let [place, pressedOn, isPaused] = ["picture", null, false]
+    await hands.moveTo(places.picture)
+    for (let time = 1000; time < 5000 && !isPaused; time += 200) {
+      await hands.playTo(time)
+      const step = choose(["left", "left", "right", "middle", "picture", "pause", "outside"])
+      if (step in places) {
+        steps.push(`to ${(place = step)}`)
+        await hands.moveTo(places[place])
+        continue
+      }
+
+      // A press outside the window isn't the page's. Nor is it the page that drops a button's click
+      // if another of the mouse's buttons changes partway through it.
+      const isDown = !down.has(step)
+      if (isDown && place === "outside") continue
+      if (step !== "left" && down.has("left") && pressedOn === "pause") continue
+      down[isDown ? "add" : "delete"](step)
+      steps.push(`${step} ${isDown ? "down" : "up"}`)
+      await hands.mouse(step, isDown)
+      if (step !== "left") continue
+      if (isDown) pressedOn = place
+      if (isDown && place === "picture") rustles.push([time, null])
+      if (!isDown && pressedOn === "picture") rustles.at(-1)[1] = time
+      isPaused = !isDown && pressedOn === "pause" && place === "pause"
+    }
+
+    const what = steps.join(", ")
+    assert.deepEqual(await hands.texts("dialog h2"), isPaused ? ["The bow waits"] : [], what)
+    if (!isPaused) {
+      await hands.playTo(5000)
+      if (rustles.at(-1)?.[1] === null) rustles.at(-1)[1] = 5000
+      await hands.click("Pause")
+    }
+    for (const button of down) await hands.mouse(button, false)
+    assert.deepEqual(await hands.noises(), rustles, what)
+    await hands.begin("Start again")
+  }
+})
