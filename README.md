@@ -31,6 +31,8 @@ A note can hide a noise from its start until 100 ms after its end, while it ring
 
 A bar that's repeated within the tune has its own place in the humming, and hearing its twin doesn't count. Bar 1 of the Largo comes again as bar 5, but a note that's covered in bar 1 of both rounds is still a gap.
 
+Only the mouse's main button takes hold and lets go, and it does both just as if the others were up.
+
 Pausing, or leaving the tab, lets go of the wrapper, so a stiff one creaks a beat after you carry on. A tap on Pause works whatever other fingers are down, and lifting them afterward does nothing. Escape carries on too, but a click outside the pause card doesn't.
 
 If the browser stops the sound during a recital or a demonstration, the game pauses just as the Pause button pauses it. It stays paused and silent until you choose, even if the browser gives the sound back first, and "Carry on" goes on from where the music stopped. If the sound is still withheld then, or is slow to start, no card comes up and no press counts until it's back, but you can pause or leave. The walk home never pauses.
