@@ -52,18 +52,28 @@ function handsOn({ tell, run, reload }) {
     (await run(() => noises)).map((noise) => noise.map((it) => Math.round((it - origin) * 1000)))
 
   let [pointer, buttons] = [{ x: 0, y: 0 }, 0]
-  const mouse = (button, isDown) => {
+
+  // `timestamp` is in seconds since 1970. An old one is a press that waited for a busy page.
+  const mouse = (button, isDown, timestamp) => {
     buttons = isDown ? buttons | buttonBits[button] : buttons & ~buttonBits[button]
     const type = isDown ? "mousePressed" : "mouseReleased"
-    return tell("Input.dispatchMouseEvent", { type, ...pointer, button, buttons, clickCount: 1 })
+    const event = { type, ...pointer, button, buttons, clickCount: 1, timestamp }
+    return tell("Input.dispatchMouseEvent", event)
   }
   const moveTo = (point) => {
     pointer = point
     const button = Object.keys(buttonBits).find((name) => buttons & buttonBits[name]) ?? "none"
     return tell("Input.dispatchMouseEvent", { type: "mouseMoved", ...pointer, button, buttons })
   }
-  const space = (isDown) =>
-    tell("Input.dispatchKeyEvent", { type: isDown ? "keyDown" : "keyUp", key: " ", code: "Space" })
+  const finger = (isDown, timestamp) => {
+    const [type, touchPoints] = isDown ? ["touchStart", [pointer]] : ["touchEnd", []]
+    return tell("Input.dispatchTouchEvent", { type, touchPoints, timestamp })
+  }
+  const space = (isDown, timestamp) => {
+    const type = isDown ? "keyDown" : "keyUp"
+    const key = { key: " ", text: " ", code: "Space", windowsVirtualKeyCode: 32 }
+    return tell("Input.dispatchKeyEvent", { type, ...key, timestamp })
+  }
   const hold = async (from, to) => {
     for (const [time, isDown] of [[from, true], [to, false]]) {
       await playTo(time)
@@ -72,13 +82,13 @@ function handsOn({ tell, run, reload }) {
   }
 
   const page = { tell, reload, inPage, click, verdict, texts, middleOf }
-  return { ...page, begin, playTo, noises, mouse, moveTo, space, hold }
+  return { ...page, begin, playTo, noises, mouse, moveTo, finger, space, hold }
 }
 
-// Every year has a window, and the audio device is the stand-in.
-export function play(steps) {
+// Every year has a window. `playTo` needs the stand-in's clock, and not the real one.
+export function play(steps, { hasRealClock = false } = {}) {
   const prepare = `() => {
-    (${recordInsteadOfPlaying})(false);
+    if (!${hasRealClock}) (${recordInsteadOfPlaying})(false);
     (${fillAlbum})([${years}]);
     (${listNoises})()
   }`
