@@ -37,6 +37,8 @@ Pausing, or leaving the tab, lets go of the wrapper, so a stiff one creaks a bea
 
 If the browser stops the sound during a recital or a demonstration, the game pauses just as the Pause button pauses it. It stays paused and silent until you choose, even if the browser gives the sound back first, and "Carry on" goes on from where the music stopped. If the sound is still withheld then, or is slow to start, no card comes up and no press counts until it's back, but you can pause or leave. The walk home never pauses.
 
+A press is ignored, however long it's held, if it was made before the recital appeared or before its music started. That goes by when you made it, however late a slow device hears of it, and for every button that starts an evening or a retake.
+
 For the first 500 ms after a pause ends, a press of the mouse or a finger on the picture is ignored, however long it's held, since it could be half of a double click. That time is on the recital's clock. The space bar counts as soon as the sound is back, and the buttons work throughout.
 
 A noise is judged at the moment when it sounds, which is a little after you press. With a slow speaker, the mark above the line moves up to show where that will be, if the browser reports the delay.

@@ -1,3 +1,4 @@
+import browser
 import site
 import ./evening
 import ./keys { ignore_repeat }
@@ -6,6 +7,7 @@ import ./rules/rehearsal { perform_until }
 import ./rules/unwrapping { Unwrapping }
 import ./sound/speaker { Speaker }
 import ./sound/web_speaker { WebSpeaker }
+import ./stamps
 import ./views/look_back { LookBackScene }
 import ./views/programme_card { ProgrammeCard }
 import ./views/recital { RecitalScene }
@@ -35,14 +37,22 @@ claim never uses Storage.set except [evening.save_window]
 fn hear_key_down(event: KeyEvent) {
   ignore_repeat(event)
   if evening.scene == :looking_back and event.key == "Escape" { evening.walk_on() }
-  if not evening.is_under_way { return }
-  match event.key {
-    " " if not evening.is_demonstration => if not event.repeat { evening.press(:space_bar) }
-    "Escape" => if not event.repeat { evening.pause() }
-    else => return
-  }
-
+  if not evening.is_under_way or event.key != "Escape" { return }
   event.prevent_default()
+  if not event.repeat { evening.pause() }
+}
+
+// If nothing has the focus, `on.keydown` gets a copy of the event, which has a later time stamp. So
+// the space bar is caught before it gets that far.
+fn listen_for_space_bar() {
+  window.on_keydown(event => hear_space_bar(event), capture: true)
+}
+
+fn hear_space_bar(event: KeyboardEvent) {
+  if not evening.is_under_way or evening.is_demonstration or event.key != " " { return }
+  event.prevent_default()
+  event.stop_propagation()
+  if not event.repeat { evening.press(:space_bar, stamps.of(event)) }
 }
 
 fn hear_key_up(event: KeyEvent) {
@@ -54,7 +64,12 @@ fn hear_key_up(event: KeyEvent) {
 }
 
 view Page() {
-  <main class="dark" on.keydown={hear_key_down(event)} on.keyup={hear_key_up(event)}>
+  <main
+    class="dark"
+    on.mount={listen_for_space_bar()}
+    on.keydown={hear_key_down(event)}
+    on.keyup={hear_key_up(event)}
+  >
     match evening.scene {
       :years => <YearsScene/>
       :seated | :playing => <RecitalScene/>

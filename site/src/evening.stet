@@ -8,6 +8,7 @@ import ./rules/rehearsal { perform_until }
 import ./rules/unwrapping { Hold, Unwrapping }
 import ./sound/speaker { Cue, Reading, Speaker }
 import ./sound/voices { Hummer }
+import ./stamps
 
 // The hush outlasts a beat, so even the last possible creak comes before the applause.
 const closing_hush_ms = 1200
@@ -34,6 +35,9 @@ pub var is_paused = false
 pub var is_soundless = false
 var holder: Holder? = none
 var pointer_counts_from = 0
+
+// When this take came onto the screen, by the clock that stamps each press.
+var appeared_at: Int? = none
 
 // In a demonstration the page plays the wrapper, and these are its moves.
 var plan: List<Hold>? = none
@@ -153,6 +157,17 @@ fn start_solo(from: Int) {
   @toffee = fresh_toffee(@recital)
   @holder = none
   enter(:playing, @piece.notes.map(note => Cue.bowed(note)) + [clapping], from)
+  note_appearance()
+}
+
+action note_appearance() {
+  restart if running
+
+  // The first frame draws the recital, which can be slow, and only the second says that it's done.
+  @appeared_at = none
+  for _ in 0..2 { _ = await Window.next_frame() }
+
+  @appeared_at = stamps.now()
 }
 
 pub fn hum() {
@@ -178,7 +193,8 @@ fn show_moment(time: Int) {
   @now = if @music_start > 0 { max(time, @music_start) } else { time }
 }
 
-pub fn press(take by: Holder) {
+// `made_at` is the event's time stamp. A slow device may hear of a press seconds later.
+pub fn press(take by: Holder, made_at: Int) {
   claim before take_hold(time) {
     last Speaker.clock returned reading and time == reading.soonest
   }
@@ -194,13 +210,20 @@ pub fn press(take by: Holder) {
     time >= @music_start and every move in @kept { move.to <= time }
   }
 
+  // Nor one that was made before the recital appeared or its music started, however late it comes.
+  claim before take_hold(_) { @appeared_at is some(moment) and made_at >= moment }
+  claim before take_hold(time) {
+    last stamps.now returned stamp and stamp - made_at < (time - @music_start + 1) * 1000
+  }
+
   if not @is_under_way or @is_demonstration or @holder is not none { return }
+  waited_ms = (stamps.now() - made_at) / 1000
   clock = Speaker.clock()
   if clock.playback != :running { return }
   time = clock.soonest
-
-  // The clock starts below 0, so the second half of a double click on Begin makes no noise.
   if not (@music_start <= time < @piece.end) { return }
+  if not (@appeared_at is some(moment) and made_at >= moment) { return }
+  if time - waited_ms < @music_start { return }
   if @kept.any(move => time < move.to) { return }
   if by is :pointer(_) and time < @pointer_counts_from { return }
   @holder = by

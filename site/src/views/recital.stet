@@ -2,6 +2,7 @@
 import browser
 import ../evening
 import ../rules/listening { disturbances, is_clean }
+import ../stamps
 import ./chapel { Chapel }
 import ./congregation { Congregation, Violinist }
 import ./family { InThePew, Mood }
@@ -49,7 +50,7 @@ fn follow_main_button(picture: SVGSVGElement) {
 }
 
 fn press_on(picture: SVGSVGElement, event: browser.PointerEvent) {
-  evening.press(:pointer(event.pointer_id))
+  evening.press(:pointer(event.pointer_id), stamps.of(event))
 
   // This is refused if the pointer has already gone.
   picture.set_pointer_capture(event.pointer_id) catch _ {}
