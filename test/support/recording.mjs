@@ -2,7 +2,7 @@
 import { inPage } from "./chromium.mjs"
 
 // The page gets an audio context that records, and whose clock moves only when it's told to.
-export function recordInsteadOfPlaying(hasEcho) {
+export function recordInsteadOfPlaying(hasEcho, ears = 1, rate = 48_000, seconds = 80) {
   window.AudioContext = class extends OfflineAudioContext {
     currentTime = 0
     baseLatency = 0.01
@@ -14,7 +14,7 @@ export function recordInsteadOfPlaying(hasEcho) {
     // A promise that holds up the page's requests, as a slow device would.
     delay = null
     constructor() {
-      super(1, 80 * 48_000, 48_000)
+      super(ears, seconds * rate, rate)
       window.recorder = this
     }
     async suspend() {
