@@ -27,7 +27,7 @@ Once a year has a window, its programme lets you bring the toffee of another yea
 
 Nothing is rounded in your favor: any noise while a note is being bowed covers that note. Twists have to be 450 ms apart, and the first 150 ms of each peel only finds the edge.
 
-A note can hide a noise from its start until 100 ms after its end, while it rings on. The chapel's fainter echo counts for nothing, and noises that overlap are judged one at a time. That rule has a limit, since it doesn't quite follow the sound at a note's very edges. By its level, a strong note would hide a rustle some 15 ms sooner and 60 ms longer, and two firm notes briefly match a crackle where they overlap. A rustle and a creak together are slightly louder than the very end of a firm note's ring.
+A note can hide a noise from its start until 100 ms after its end, while it rings on. The chapel's fainter echo counts for nothing, and noises that overlap are judged one at a time. Cover follows what each ear hears, echo and all, on any audio device from 16,000 to 96,000 Hz. That rule has a limit, since it doesn't quite follow the sound at a note's very edges. By its level, a strong note would hide a rustle some 15 ms sooner and 60 ms longer, and two firm notes briefly match a crackle where they overlap. A rustle and a creak together are slightly louder than the very end of a firm note's ring.
 
 A bar that's repeated within the tune has its own place in the humming, and hearing its twin doesn't count. Bar 1 of the Largo comes again as bar 5, but a note that's covered in bar 1 of both rounds is still a gap.
 

@@ -46,11 +46,32 @@ pub fn applause(length_ms: Int) -> List<F64> {
   shaped(claps, 0.05, time => ease(time / 0.5) * ease((length - time) / 1.5))
 }
 
+// The rules leave the echo out, so it has to be too faint to change what covers what. A note's own
+// echo can partly cancel it, so run slow/cover.mjs if you change this, or the echo's seeds.
+const echo_gain = 0.001
+
 // What the chapel gives back after a single click. Stone soaks up the high sounds first.
-pub fn echo(seed: Int) -> List<F64> {
+pub fn echo(seed: Int, rate: F64) -> List<F64> {
   var hiss = Hiss { seed }, dulled = 0.0
-  record(1600, time => {
+  reflections = record(1600, time => {
     dulled += (hiss.next() - dulled) * 0.5 / (1.0 + 5.0 * time)
-    dulled * ease((time - 0.015) / 0.02) * (-4.2 * time).exp()
+    echo_gain * dulled * ease((time - 0.015) / 0.02) * (-4.2 * time).exp()
   })
+
+  at_rate(reflections, rate)
+}
+
+// Each reflection keeps its time and strength, by being shared between the two nearest samples. So
+// a note has the same echo at any rate.
+fn at_rate(reflections: [F64], rate: F64) -> List<F64> {
+  step = rate / sample_rate
+  var samples = List.filled((F64(reflections.size) * step).to_int_clamped() + 2, 0.0)
+  for i, reflection in reflections {
+    place = F64(i) * step
+    (index, share) = (place.to_int_clamped(), place - place.floor())
+    samples[index] += reflection * (1.0 - share)
+    samples[index + 1] += reflection * share
+  }
+
+  samples
 }

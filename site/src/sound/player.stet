@@ -8,7 +8,6 @@ import ./speaker { Cue }
 import ./voices
 
 const rustle_loop_ms = 1900
-const echo_share = 0.3
 
 pub type Recording { start: Int, buffer: AudioBuffer }
 
@@ -49,13 +48,12 @@ fn buffer_of(channels: [List<F64>], rate: F64 = sample_rate) -> AudioBuffer {
 }
 
 pub fn Player.add_echo(self) {
-  // A convolver takes only the context's own rate, and an echo sounds much the same at any.
-  echo = buffer_of([noises.echo(3), noises.echo(4)], rate: @context.sample_rate)
-  chapel = ConvolverNode(@context, buffer: echo)
-  share = GainNode(@context, gain: echo_share)
+  // A convolver takes only the context's own rate, and would otherwise choose its own loudness.
+  rate = @context.sample_rate
+  echo = buffer_of([noises.echo(2, rate), noises.echo(8, rate)], rate: rate)
+  chapel = ConvolverNode(@context, buffer: echo, disable_normalization: true)
   @input.connect(chapel)
-  chapel.connect(share)
-  share.connect(@output)
+  chapel.connect(@output)
 }
 
 // The context's clock, except that it stands still during a pause.
