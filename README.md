@@ -43,6 +43,8 @@ For the first 500 ms after a pause ends, a press of the mouse or a finger on the
 
 A noise is judged at the moment when it sounds, which is a little after you press. With a slow speaker, the mark above the line moves up to show where that will be, if the browser reports the delay.
 
+In high contrast, the words and buttons take your system's colors and the pictures keep their own. Each step of the wrapper then shows its progress as a bar.
+
 ### Looking back
 
 "Look back" shows the solo as glass, round by round, with each noise where it sounded. It marks the noises that turned heads and every playing of a lost note, says what's left of an unopened wrapper, and lists the slips. The chosen move's gold line passes behind a lost note's heart.

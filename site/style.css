@@ -70,3 +70,13 @@ dialog.printed::backdrop { background: #0d0b1850; backdrop-filter: none }
   dialog.printed:has(.story) { display: block; columns: 2; width: 94vw; padding: 1.2rem; font-size: 14px }
   dialog.printed:has(.story) > * { margin-bottom: 0.6em; break-inside: avoid }
 }
+
+/* High contrast replaces the colors of words and buttons, but not those of the pictures behind. */
+@media (forced-colors: active) {
+  button.ghost { background: ButtonFace }
+  button:disabled { opacity: 1 }
+  .printed, dialog.printed { border: 1px solid }
+
+  /* These stand on a picture, against which a focus ring could be lost. */
+  :is(header, figure) button:focus-visible { outline-offset: -5px }
+}

@@ -8,3 +8,8 @@
 .iron { fill: none; stroke: #16101b; stroke-width: 5; stroke-linecap: round }
 .wax { fill: #fdf0d0 }
 .flame { fill: #fff3c0; stroke: #ffb347; stroke-width: 2 }
+
+/* The bare wall lets the page show through, and high contrast may have made that white. */
+@media (forced-colors: active) {
+  .bare { forced-color-adjust: none; background: var(--night) }
+}

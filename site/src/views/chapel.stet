@@ -18,7 +18,7 @@ pub view Chapel() {
 }
 
 pub view BareWall() {
-  <Layer aria-hidden="true">
+  <Layer class="bare" aria-hidden="true">
     <Materials/>
     <rect fill="url(#masonry)" opacity="0.55" x="-2000" y="-600" width="4000" height="1500"/>
     <rect fill="url(#gloom)" x="-2000" y="-600" width="4000" height="1500"/>

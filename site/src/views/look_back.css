@@ -44,3 +44,8 @@ footer p { flex: 1; margin: 0; color: #6a5646; font-size: 0.85em; font-style: it
   .look-back { grid-template: auto minmax(0, 1fr) auto / minmax(0, 1fr) }
   .printed { justify-self: center; width: min(100%, 34em); max-height: 42dvh }
 }
+
+@media (forced-colors: active) {
+  li button[aria-pressed=true] { forced-color-adjust: none; background: Highlight; color: HighlightText; outline-color: CanvasText }
+  li button[aria-pressed=true] small { color: inherit }
+}

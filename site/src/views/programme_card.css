@@ -24,3 +24,8 @@ h2 small { color: #6a5646; font-size: 0.55em; font-style: italic; white-space: n
 }
 .legend li { margin: 0 }
 .legend svg { display: block; width: 100%; height: auto; margin-bottom: 0.3em }
+
+@media (forced-colors: active) {
+  .score rect { stroke: CanvasText }
+  .score text { fill: CanvasText }
+}

@@ -52,3 +52,18 @@ li {
 }
 li.peel { width: 6.5em }
 li.current { border-color: var(--gold); box-shadow: 0 0 12px #f6cf7a70 }
+
+/* No one color of words suits both the fill and the rest, so the fill is a bar beneath them. */
+@media (forced-colors: active) {
+  ol { justify-self: center; padding: 3px; border-radius: 0.4em; background: Canvas }
+  li, li.current {
+    forced-color-adjust: none;
+    padding: 0 0 0.5em;
+    border: 1px solid;
+    border-radius: 0.3em;
+    background: linear-gradient(to right, Highlight var(--done), Canvas var(--done)) bottom / 100% 0.5em no-repeat;
+    box-shadow: none;
+    color: CanvasText;
+  }
+  li.current { outline: 2px solid }
+}

@@ -42,3 +42,7 @@ nav small { color: var(--faded); font-size: 0.65em; letter-spacing: 0.12em; line
   svg { width: calc(70 * var(--unit)) }
   nav:has(small) svg { width: calc(58 * var(--unit)) }
 }
+
+@media (forced-colors: active) {
+  nav button:disabled svg { opacity: 0.5 }
+}
