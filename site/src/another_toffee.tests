@@ -122,6 +122,26 @@ test "a stiff toffee creaks a beat of tonight's music later, in a retake and a n
   expect starts_of(:creak) == [5170]
 }
 
+test "a stiff toffee that was brought sounds the same through three retakes" {
+  set_time_limit(120s)
+  tab = bring(2006, 1972)
+  album = tab.stored(:local, "toffee-album")
+  expect tab.has_text(css(".legend"), "creak")
+  tab.click("Begin")
+  for retakes in 0..=3 {
+    if retakes > 0 { retake_from(tab, 1) }
+    hold(tab, 3900, 3950)
+    expect starts_of(:crackle) == [3900] and starts_of(:creak) == [4730]
+    finish_and_look_back(tab, [])
+  }
+
+  tab.click("The walk home")
+  expect tab.is_visible("Walking home, 1972 · 3 retakes")
+  expect tab.has_text(css(".brought"), "With 2006’s butter toffee")
+  expect aims(tab) == "Toffee still wrapped, Nobody turned round, She hums 27 of 27 notes"
+  expect tab.stored(:local, "toffee-album") == album
+}
+
 test "a soft toffee doesn't creak in a stiff year, and is left behind when the years pass" {
   tab = bring(1977, 1985)
   expect not tab.has_text(css("dialog"), "creak")

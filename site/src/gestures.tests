@@ -40,6 +40,15 @@ test "a second finger changes nothing, and an interrupted touch lets go" {
   expect Speaker.noises[2..] == rustle_until(11_000)
 }
 
+test "a click on the picture counts early in the opening hush" {
+  tab = begin_first_recital()
+  play_to(600)
+  tab.click(css("#chapel"))
+  play_to_the_end()
+  tab.click("Look back")
+  expect tab.texts(css(".slips li")) == ["A crackle had no cover round 1, 0.6 s"]
+}
+
 test "a key that repeats twists only once" {
   tab = begin_first_recital()
   play_to(4300)
