@@ -7,6 +7,7 @@ It's written in Stet, whose pages are experimental, and has been tried only in C
     stet run --watch                  # serves it at http://127.0.0.1:8080
     stet prove --thorough
     stet test --thorough --scripts    # needs Chromium, and Node 22.15 or later
+    stet build && SITE=site/tmp/site slow/cover.mjs    # after a change to the sound
     stet release                      # writes the site to site/dist
 
 ## How to play
@@ -17,7 +18,7 @@ The music comes down the window as stained glass, and each note sounds as it cro
 - **A stiff wrapper creaks** one beat after you let go. A ring shows where that would fall.
 - **Spend different notes each time round.** A heart marks the last chance to hear one.
 
-"Show me how" plays a recital perfectly. Sitting through a solo opens the next, however it went, and you needn't stay for the applause. The browser keeps each year's best window, going first by the toffee, then the notes, then the heads, and then preferring an evening that was played straight through to a retaken one.
+"Show me how" plays a recital perfectly, though with little room to spare for anyone who copies it. "Start again" in a demonstration starts your own evening. Sitting through a solo opens the next, however it went, and you needn't stay for the applause. The browser keeps each year's best window, going first by the toffee, then the notes, then the heads, and then preferring an evening that was played straight through to a retaken one.
 
 On the walk home, "Look back" shows where you slipped and why. Choose a slip or a move there, and "Take it from here" plays the evening again from just before it.
 
@@ -27,7 +28,7 @@ Once a year has a window, its programme lets you bring the toffee of another yea
 
 Nothing is rounded in your favor: any noise while a note is being bowed covers that note. Twists have to be 450 ms apart, and the first 150 ms of each peel only finds the edge.
 
-A note can hide a noise from its start until 100 ms after its end, while it rings on. The chapel's fainter echo counts for nothing, and noises that overlap are judged one at a time. Cover follows what each ear hears, echo and all, on any audio device from 16,000 to 96,000 Hz. That rule has a limit, since it doesn't quite follow the sound at a note's very edges. By its level, a strong note would hide a rustle some 15 ms sooner and 60 ms longer, and two firm notes briefly match a crackle where they overlap. A rustle and a creak together are slightly louder than the very end of a firm note's ring.
+A note can hide a noise from its start until 100 ms after its end, while it rings on. The chapel's fainter echo counts for nothing, and noises that overlap are judged one at a time. Cover follows what each ear hears, echo and all, at any sample rate from 16,000 to 96,000 Hz. It has a limit, since it doesn't quite follow the sound at a note's very edges. By its level, a strong note would hide a rustle some 15 ms sooner and 60 ms longer, and two firm notes briefly match a crackle where they overlap. A rustle and a creak together are slightly louder than the very end of a firm note's ring.
 
 A bar that's repeated within the tune has its own place in the humming, and hearing its twin doesn't count. Bar 1 of the Largo comes again as bar 5, but a note that's covered in bar 1 of both rounds is still a gap.
 
@@ -41,13 +42,15 @@ A press is ignored, however long it's held, if it was made before the recital ap
 
 For the first 500 ms after a pause ends, a press of the mouse or a finger on the picture is ignored, however long it's held, since it could be half of a double click. That time is on the recital's clock. The space bar counts as soon as the sound is back, and the buttons work throughout.
 
-A noise is judged at the moment when it sounds, which is a little after you press. With a slow speaker, the mark above the line moves up to show where that will be, if the browser reports the delay.
+A noise is judged at the moment when it sounds, which is a little after you press. With a slow speaker, the mark above the line moves up to show where that will be, if the browser reports the delay. It's a known limit that a very slow device may sound a noise a little after it's judged.
+
+The hint doesn't change for the applause, or while the sound is withheld.
 
 In high contrast, the words and buttons take your system's colors and the pictures keep their own. Each step of the wrapper then shows its progress as a bar.
 
 ### Looking back
 
-"Look back" shows the solo as glass, round by round, with each noise where it sounded. It marks the noises that turned heads and every playing of a lost note, says what's left of an unopened wrapper, and lists the slips. The chosen move's gold line passes behind a lost note's heart.
+"Look back" shows the solo as glass, round by round, with each noise where it sounded. It marks the noises that turned heads and every playing of a lost note, says what's left of an unopened wrapper, and lists the slips. The chosen move's gold line passes behind a lost note's heart. It's a known limit that one heart may overlap another's number, which the list of slips still gives.
 
 - A noise that turned heads is dated at its first unhidden moment. It had "no cover" if it was never hidden. If it began hidden, it "ran over" by the time from that moment to its end. Otherwise it was "early" by the time until it was first hidden.
 - A lost note is dated when its last playing was first covered, and that noise caused it. Notes are numbered from 1, in the order that they're hummed.
@@ -70,7 +73,7 @@ A move is a press that made a noise, with its release and any creak. "Take it fr
 
 The toffee that the programme shows is the one that's drawn, sounded and judged, for the whole evening and its retakes. It brings its own paper, steps and stiffness, and a stiff one creaks a beat of tonight's music after it's let go. With its own toffee, a recital is just as it always was, and so is its demonstration.
 
-- The music, the story and the company stay the year's own. The advice is left out, a perfect evening gets parting words that suit any toffee, and the walk home names the one that you brought.
+- The music, the story and the company stay the year's own. The advice is left out, a perfect evening gets parting words that suit any toffee, and the walk home names the one that you brought. "It tastes the same." belongs to 2006, whichever toffee you bring.
 - An evening with another year's toffee never changes the album, and the programme says so.
 - The choice lasts until you open a year from the album or by "The years pass". It isn't saved.
 - **Three of the 42 pairings can't be chosen.** The spec says that every piece must allow the toffee, an undisturbed audience and the whole tune, and 1977's Greensleeves has too few strong notes for the twists of 1972, 1996 or 2005. Its programme lists those toffees, disabled, and says that they won't fit. Two others are possible but tight: the toffee penny in 1972, and the salt caramel in 1977.
@@ -97,6 +100,7 @@ The toffee that the programme shows is the one that's drawn, sounded and judged,
 - The speaker is sent each noise that the wrapper makes, and each early end of a rustle, and no others.
 - When you press or let go, it's judged at the soonest moment that the speaker says it can sound. No move is judged earlier than that, apart from those that a retake keeps. That lifting your finger or pausing does let go is only tested.
 - No press counts before the music's start, or before every move that a retake keeps has been let go. Where a retake's music starts is only tested.
+- No press counts if its time stamp is earlier than the moment noted for the recital's appearing, or if it has waited longer than the music has run. That each press has the right stamp, that the right moment is noted, and that later presses do count, is only tested.
 - No press makes a noise or undoes any of the wrapper during a pause, or while the speaker says that its sound isn't running. That it says so at the right times is only tested.
 - Every evening and retake starts with the programme's wrapper and tonight's beat, and you can choose a toffee only while the programme is open. That the programme has the toffee you chose, and that it stays in your hand whichever buttons you use, is only tested.
 - Nothing is saved while another year's toffee is chosen.
@@ -118,6 +122,9 @@ The proofs don't say what comes out of the speaker, or what's drawn. Nor do they
 - The real speaker plays what it's sent. The scripts in test/ record the built page through a stand-in for the audio device. They check where sounds and silences fall, the pitch and loudness of each violin note in 1968, the pitches of both hummers, the three noises, the creaks of a toffee that was brought, quick taps, pausing, leaving, the speaker's delay and the echo.
 - The game pauses when the browser stops the sound, and not for a slow start. A pause is silent even if the browser restarts the sound, and the rest of the recital then matches one that was never stopped. These stops are made by a script, on the stand-in and on Chromium's own audio clock. A real one, such as a phone call, hasn't been tried.
 - In each solo, any 10 ms that's said to hide a noise measures louder than that noise's average. A steady note that doesn't hide it measures quieter, over 100 ms. A crackle's single snaps are louder than its average. Noises that overlap are judged one at a time, but only one of each kind sounds at once, and a rustle and a creak together measure less than a steady firm note.
+- Those levels hold in each ear too, with the echo, from 16,000 to 96,000 Hz. The gate records all seven solos at 16,000 Hz, and one soft note at five rates. slow/cover.mjs records all seven at nine more rates. The rates are a stand-in's, and no such device has been tried.
+- Pause works with other fingers down. Random walks of a three-button mouse match a model of its main button alone. An early press is ignored after each button that starts an evening or a retake, and so is a double click with the processor slowed twelve times. These use Chromium's own input, but no real phone.
+- In high contrast, light and dark, the words and icons on each screen measure a contrast of at least 4.5, at two sizes, and the steps that are done and the chosen slip and move look it.
 - The violin and the humming are in tune, at every pitch that's played. The sound has been measured, but nobody has yet listened to it.
 - What's drawn, including the hearts, the glass that you look back on, each slip's round and what's left of the wrapper. Which gestures count, and that no press does after the piece has ended. Pausing, the 500 ms after it or a retake's start, held keys and saving.
 
