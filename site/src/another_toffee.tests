@@ -1,7 +1,7 @@
 import test_tabs { BrowserTab, css, open_tab }
 import ./helpers {
   FakeSpeaker, begin_first_recital, bring, choose_toffee_of, finish_and_look_back,
-  first_recital_holds, hold, open_full_album, play_to, play_to_the_end, retake_from,
+  first_recital_holds, hold, hold_each, open_full_album, play_to, play_to_the_end, retake_from,
 }
 import ./rules/listening { NoiseKind }
 import ./rules/programme { recitals }
@@ -17,12 +17,6 @@ fn sweet(tab: BrowserTab) -> Text { tab.texts(css("p.sweet")).join("") }
 
 fn starts_of(kind: NoiseKind) -> List<Int> {
   Speaker.noises.filter(noise => noise.kind == kind).map(noise => noise.start)
-}
-
-fn play(tab: BrowserTab, holds: [(Int, Int)]) {
-  for (from, to) in holds { hold(tab, from, to) }
-
-  play_to_the_end()
 }
 
 test "there's a choice only between years that have windows" {
@@ -71,10 +65,11 @@ test "the rum toffee can be opened perfectly in 1968, and the album doesn't chan
   expect tab.count(css(".advice")) == 0 and tab.count(css(".toffee.cellophane")) == 1
   tab.click("Begin")
   expect tab.texts(css(".next-move li")) == ["tap", "tap", "tap", "hold", "tap", "tap", "tap"]
-  play(tab, [
+  hold_each(tab, [
     (4500, 4550), (7000, 7050), (14_500, 14_550), (18_000, 20_300), (27_900, 29_500),
     (33_000, 33_050), (35_500, 35_550), (36_700, 36_750),
   ])
+  play_to_the_end()
   expect Speaker.cues.size == 22 and aims(tab) == perfect
   expect tab.is_visible("With 1972’s rum toffee in cellophane")
   expect tab.has_text(css(".remark"), "“Well, that makes a change,” she says.")
@@ -90,9 +85,7 @@ test "the rum toffee can be opened perfectly in 1968, and the album doesn't chan
 test "a rustle ends when the peel that was brought is done" {
   tab = bring(1972, 1968)
   tab.click("Begin")
-  for from in [4500, 7000, 14_500] { hold(tab, from, from + 50) }
-
-  for (from, to) in [(18_000, 20_300), (27_900, 29_500)] { hold(tab, from, to) }
+  hold_each(tab, [(4500, 4550), (7000, 7050), (14_500, 14_550), (18_000, 20_300), (27_900, 29_500)])
 
   expect Speaker.noises[3..].map(noise => noise.end) == [20_300, 28_900]
 }
@@ -109,7 +102,7 @@ test "a stiff toffee creaks a beat of tonight's music later, in a retake and a n
   tab.key_up("space")
   hold(tab, 7500, 7550)
   expect starts_of(:creak) == [5170, 8170]
-  finish_and_look_back(tab, [])
+  finish_and_look_back(tab)
   expect tab.texts(css(".slips li")) == ["A creak had no cover round 1, 8.17 s"]
   for target in [css(".slips button"), css("footer button")] { tab.click(target) }
 
@@ -132,7 +125,7 @@ test "a stiff toffee that was brought sounds the same through three retakes" {
     if retakes > 0 { retake_from(tab, 1) }
     hold(tab, 3900, 3950)
     expect starts_of(:crackle) == [3900] and starts_of(:creak) == [4730]
-    finish_and_look_back(tab, [])
+    finish_and_look_back(tab)
   }
 
   tab.click("The walk home")
@@ -149,7 +142,7 @@ test "a soft toffee doesn't creak in a stiff year, and is left behind when the y
   hold(tab, 3100, 4600)
   expect Speaker.noises.map(it => (it.kind, it.start, it.end)) == [(:rustle, 3100, 4600)]
   expect tab.count(css(".aim.creak")) == 0 and tab.count(css(".toffee.foil")) == 1
-  finish_and_look_back(tab, [])
+  finish_and_look_back(tab)
   expect tab.texts(css(".left")) == ["Left to unwrap: 9.65 s of peeling and one twist."]
   tab.click("The walk home")
   expect aims(tab) == "Toffee still wrapped, Nobody turned round, She hums 17 of 17 notes"
@@ -173,13 +166,10 @@ test "a demonstration uses the toffee that was brought, and keeps it for your tu
 test "the first butter toffee doesn't creak in 2006, and you're still alone" {
   tab = bring(1968, 2006)
   tab.click("Begin")
-  for (from, to) in [
+  hold_each(tab, [
     (4600, 4650), (10_200, 10_250), (11_500, 13_400), (17_100, 19_700), (25_500, 26_300),
     (43_800, 43_850),
-  ] {
-    hold(tab, from, to)
-  }
-
+  ])
   expect starts_of(:creak).is_empty() and tab.count(css(".gran")) == 0
   play_to_the_end()
   expect aims(tab) == "Toffee unwrapped, Nobody turned round, You hum 22 of 22 notes"
@@ -194,11 +184,14 @@ test "choosing the year's own toffee again brings back its advice, and the album
   choose_toffee_of(tab, 1968)
   expect tab.has_text(css(".advice"), "She misses any note") and tab.count(css(".for-fun")) == 0
   tab.click("Begin")
-  finish_and_look_back(tab, first_recital_holds[..5])
+  hold_each(tab, first_recital_holds[..5])
+  finish_and_look_back(tab)
   retake_from(tab, 5)
-  finish_and_look_back(tab, first_recital_holds[4..5])
+  hold_each(tab, first_recital_holds[4..5])
+  finish_and_look_back(tab)
   retake_from(tab, 5)
-  play(tab, first_recital_holds[4..])
+  hold_each(tab, first_recital_holds[4..])
+  play_to_the_end()
   expect tab.is_visible("Walking home, 1968 · 2 retakes") and aims(tab) == perfect
   expect tab.count(css(".brought")) == 0 and tab.has_text(css(".remark"), "come again next year")
   tab.click("All years")
@@ -266,16 +259,12 @@ test "a retake with another toffee isn't saved, even if you then go back to the 
   tab = bring(1985, 1968)
   album = tab.stored(:local, "toffee-album")
   tab.click("Begin")
-  finish_and_look_back(tab, [(4500, 4550)])
+  hold(tab, 4500, 4550)
+  finish_and_look_back(tab)
   retake_from(tab, 1)
 
   // These open the toffee, so the evening would be better than the one in the album.
-  for (from, to) in [
-    (4500, 4550), (7000, 7050), (8000, 14_000), (15_000, 15_050), (16_000, 16_050),
-  ] {
-    hold(tab, from, to)
-  }
-
+  hold_each(tab, [(4500, 4550), (7000, 7050), (8000, 14_000), (15_000, 15_050), (16_000, 16_050)])
   expect tab.count(css(".toffee.eaten")) == 1
   play_to(recitals[0].piece.end + each(-1, 0))
   for button in ["Pause", "Programme"] { tab.click(button) }

@@ -1,7 +1,6 @@
 import test_tabs { css }
 import ./helpers {
-  FakeSpeaker, begin_first_recital, begin_recital_of, begin_stiff_recital, hold, play_to,
-  play_to_the_end,
+  FakeSpeaker, begin_first_recital, begin_recital_of, hold, play_to, play_to_the_end,
 }
 import ./rules/listening { Noise }
 import ./rules/programme { recitals }
@@ -91,7 +90,8 @@ test "starting again from a pause gives a fresh toffee" {
 }
 
 test "a stiff wrapper creaks where its ring was, which costs that note too" {
-  tab = begin_stiff_recital()
+  // This is the Canon, whose notes are a beat of 850 ms each.
+  tab = begin_recital_of(1985)
   hold(tab, 3100, 3200)
   expect tab.attribute(css(".aim.creak"), "transform") == "translate(0 343.75)"
   expect Speaker.noises[1] == Noise { kind: :creak, start: 4050, end: 4210 }
@@ -99,14 +99,14 @@ test "a stiff wrapper creaks where its ring was, which costs that note too" {
 }
 
 test "the hint for a creak says that a middling pane will do" {
-  tab = begin_stiff_recital()
+  tab = begin_recital_of(1985)
   play_to(3100)
   tab.key_down("space")
   expect tab.is_visible("Let go when the ring is on a middling or broad pane")
 }
 
 test "holding a stiff wrapper to the end doesn't escape its creak" {
-  tab = begin_stiff_recital()
+  tab = begin_recital_of(1985)
   play_to(3100)
   tab.key_down("space")
   play_to(51_500)

@@ -1,7 +1,8 @@
 // What the page tests share. Their speaker's clock moves only when a test moves it.
 import test_tabs { BrowserTab, css, open_tab, wait }
 import ./rules/listening { Noise }
-import ./rules/programme { recitals }
+import ./rules/programme { Recital, recitals }
+import ./rules/rehearsal { perfect_plan }
 import ./sound/speaker { Cue, Playback, Reading, Speaker }
 
 with Speaker = FakeSpeaker {}
@@ -84,12 +85,14 @@ pub fn hold(tab: BrowserTab, from: Int, to: Int) {
   tab.key_up("space")
 }
 
+pub fn hold_each(tab: BrowserTab, holds: [(Int, Int)]) {
+  for (from, to) in holds { hold(tab, from, to) }
+}
+
 // Every recital and its applause are over within a minute.
 pub fn play_to_the_end() { play_to(60_000) }
 
-pub fn finish_and_look_back(tab: BrowserTab, holds: [(Int, Int)]) {
-  for (from, to) in holds { hold(tab, from, to) }
-
+pub fn finish_and_look_back(tab: BrowserTab) {
   play_to_the_end()
   tab.click("Look back")
 }
@@ -110,8 +113,11 @@ pub const first_recital_holds = [
   (33_000, 33_050),
 ]
 
-// This is the Canon, whose notes are a beat of 850 ms each.
-pub fn begin_stiff_recital() -> BrowserTab { begin_recital_of(1985) }
+// The search's way through a recital, with its own toffee.
+pub fn perfect_holds(recital: Recital) -> List<(Int, Int)> {
+  plan = perfect_plan(recital.piece, recital.wrapper) else panic("there's no plan")
+  plan.map(move => (move.from, move.to))
+}
 
 pub fn begin_recital_of(year: Int) -> BrowserTab {
   tab = begin_first_recital()

@@ -1,10 +1,9 @@
 import test_tabs { BrowserTab, css, open_tab }
 import ./helpers {
   FakeSpeaker, begin_first_recital, begin_recital_of, finish_and_look_back, first_recital_holds,
-  give_sound_back, hold, play_to, retake_from, stop_sound,
+  give_sound_back, hold, hold_each, perfect_holds, play_to, retake_from, stop_sound,
 }
 import ./rules/programme { recitals }
-import ./rules/rehearsal { perfect_plan }
 import ./sound/speaker { Speaker }
 
 with test_tabs, Speaker = FakeSpeaker {}
@@ -26,7 +25,8 @@ fn windows() -> List<Text> {
 
 test "a slip can be mended, and the album says that it was" {
   tab = begin_first_recital()
-  finish_and_look_back(tab, first_recital_holds[..4] + [(30_000, 32_000), (33_000, 33_050)])
+  hold_each(tab, first_recital_holds[..4] + [(30_000, 32_000), (33_000, 33_050)])
+  finish_and_look_back(tab)
   slips: List<Text> = [
     "Note 11 was lost round 2, 30.28 s",
     "A rustle ran over by 570 ms round 2, 30.38 s",
@@ -39,7 +39,8 @@ test "a slip can be mended, and the album says that it was" {
   // That's 3.7 s of the peel's 4.5 s.
   expect tab.count(css("li.current:nth-child(3)")) == 1
   expect (tab.attribute(css("li.peel"), "style") else "").contains("82%")
-  finish_and_look_back(tab, first_recital_holds[4..])
+  hold_each(tab, first_recital_holds[4..])
+  finish_and_look_back(tab)
   expect tab.is_visible("No slips")
   expect verdict(tab) == "Walking home, 1968 · 1 retake, {perfect}"
   tab.reload()
@@ -48,17 +49,21 @@ test "a slip can be mended, and the album says that it was" {
 
 test "playing straight through takes the mark away, and no retake brings it back" {
   tab = begin_first_recital()
-  finish_and_look_back(tab, first_recital_holds[..4] + [(30_000, 32_000), (33_000, 33_050)])
+  hold_each(tab, first_recital_holds[..4] + [(30_000, 32_000), (33_000, 33_050)])
+  finish_and_look_back(tab)
   retake_from(tab, 5)
-  finish_and_look_back(tab, first_recital_holds[4..])
+  hold_each(tab, first_recital_holds[4..])
+  finish_and_look_back(tab)
   expect windows()[0] == "1968 perfect retaken"
   for button in ["The walk home", "Try again"] { tab.click(button) }
 
-  finish_and_look_back(tab, first_recital_holds)
+  hold_each(tab, first_recital_holds)
+  finish_and_look_back(tab)
   expect windows()[0] == "1968 perfect" and verdict(tab) == "Walking home, 1968, {perfect}"
   tab.click("Look back")
   retake_from(tab, 6)
-  finish_and_look_back(tab, [(33_000, 33_050)])
+  hold(tab, 33_000, 33_050)
+  finish_and_look_back(tab)
   expect verdict(tab) == "Walking home, 1968 · 1 retake, {perfect}"
   expect windows()[0] == "1968 perfect"
 }
@@ -66,13 +71,14 @@ test "playing straight through takes the mark away, and no retake brings it back
 test "nothing that's dropped counts, for or against" {
   set_time_limit(120s)
   tab = begin_first_recital()
-  finish_and_look_back(tab, first_recital_holds)
+  hold_each(tab, first_recital_holds)
+  finish_and_look_back(tab)
   retake_from(tab, 5)
   hold(tab, 30_000, 32_000)
   play_to(40_000)
   expect Speaker.from == 24_900
   expect Speaker.noises.map(noise => noise.start) == [4500, 7000, 10_500, 18_000, 30_000]
-  finish_and_look_back(tab, [])
+  finish_and_look_back(tab)
   expect verdict(tab).ends_with("Toffee still wrapped, Heads turned once, She hums 21 of 22 notes")
 
   // Measuring moves the test to Chromium, where the second click lands on the picture.
@@ -83,7 +89,7 @@ test "nothing that's dropped counts, for or against" {
   expect button.overlaps(tab.bounding_box(css("#chapel")))
   play_to(40_000)
   expect Speaker.from == 1500 and Speaker.noises.is_empty()
-  finish_and_look_back(tab, [])
+  finish_and_look_back(tab)
   expect verdict(tab)
     .ends_with("2 retakes, Toffee still wrapped, Nobody turned round, She hums 22 of 22 notes")
   expect windows()[0] == "1968 perfect"
@@ -91,7 +97,8 @@ test "nothing that's dropped counts, for or against" {
 
 test "a creak's slip chooses its move, and a kept move creaks and holds up the next twist" {
   tab = begin_recital_of(1985)
-  finish_and_look_back(tab, [(3200, 3400), (3700, 4000)])
+  hold_each(tab, [(3200, 3400), (3700, 4000)])
+  finish_and_look_back(tab)
   expect tab.texts(css(".slips li")) == ["A creak had no cover round 1, 4.85 s"]
   tab.click(css(".slips button"))
   tab.click("Take it from here")
@@ -100,14 +107,15 @@ test "a creak's slip chooses its move, and a kept move creaks and holds up the n
 
   expect Speaker.noises.map(noise => (noise.kind, noise.start))
     == [(:crackle, 3200), (:creak, 4250), (:crackle, 6500), (:creak, 7400)]
-  finish_and_look_back(tab, [])
+  finish_and_look_back(tab)
   expect tab.texts(css(".moves label")) == ["1. Twist round 1, 3.2 s", "2. Twist round 1, 6.5 s"]
   expect verdict(tab).ends_with("Nobody turned round, She hums 17 of 17 notes")
 }
 
 test "no pause or interruption alters a kept move" {
   tab = begin_recital_of(1977)
-  finish_and_look_back(tab, [(3600, 6100), (7000, 7500)])
+  hold_each(tab, [(3600, 6100), (7000, 7500)])
+  finish_and_look_back(tab)
   retake_from(tab, 2)
   play_to(5000)
   if each(true, false) { tab.click("Pause") } else { stop_sound() }
@@ -117,7 +125,7 @@ test "no pause or interruption alters a kept move" {
   hold(tab, 9100, 11_000)
   expect Speaker.from == 4000 and tab.count(css("li.current:nth-child(2)")) == 1
   expect Speaker.noises.map(noise => (noise.start, noise.end)) == [(3600, 6100), (9100, 10_900)]
-  finish_and_look_back(tab, [])
+  finish_and_look_back(tab)
   expect verdict(tab).ends_with("Nobody turned round, She hums 37 of 37 notes")
 }
 
@@ -134,12 +142,13 @@ test "a retake replaces an old album's window only if it's better" {
   expect windows() == ["1968 perfect", "1972 1 gap"]
   tab.click("1968 perfect")
   for recital in recitals[..2] {
-    plan = perfect_plan(recital.piece, recital.wrapper) else panic("there's no plan")
-    holds = plan.map(move => (move.from, move.to))
+    holds = perfect_holds(recital)
     tab.click("Begin")
-    finish_and_look_back(tab, holds[..2])
+    hold_each(tab, holds[..2])
+    finish_and_look_back(tab)
     retake_from(tab, 2)
-    finish_and_look_back(tab, holds[1..])
+    hold_each(tab, holds[1..])
+    finish_and_look_back(tab)
     expect verdict(tab).contains("1 retake") and tab.count(css(".verdict .met")) == 3
     tab.click("The years pass")
   }
@@ -149,7 +158,8 @@ test "a retake replaces an old album's window only if it's better" {
 
 test "an abandoned retake leaves the album alone, and the next evening is a fresh one" {
   tab = begin_first_recital()
-  finish_and_look_back(tab, first_recital_holds)
+  hold_each(tab, first_recital_holds)
+  finish_and_look_back(tab)
   album = tab.stored(:local, "toffee-album")
   retake_from(tab, 5)
   hold(tab, 30_000, 32_000)
@@ -160,7 +170,7 @@ test "an abandoned retake leaves the album alone, and the next evening is a fres
   expect tab.stored(:local, "toffee-album") == album
   play_to(0)
   tab.click(css("#chapel"))
-  finish_and_look_back(tab, [])
+  finish_and_look_back(tab)
   expect verdict(tab).starts_with("Walking home, 1968, Toffee still wrapped, Heads turned once")
 }
 
@@ -173,7 +183,8 @@ test "a press counts from the music's start and the last kept release, however l
     each(((1000, 1200), 7000, 4000, 4500), ((3600, 6100), 7000, 6100, 6100), ((0, 0), 2000, 0, 500))
 
   tab = begin_recital_of(1977)
-  finish_and_look_back(tab, [(kept.0 - 40, kept.1 - 40), (dropped - 40, dropped)])
+  hold_each(tab, [(kept.0 - 40, kept.1 - 40), (dropped - 40, dropped)])
+  finish_and_look_back(tab)
   retake_from(tab, 2)
 
   // A pause before the music starts mustn't shorten the pointer's wait.
@@ -203,8 +214,7 @@ fn picture(tab: BrowserTab) -> Text {
 
 test "kept moves look as they did" {
   tab = begin_recital_of(1985)
-  for (from, to) in [(3200, 3400), (6500, 6550), (19_300, 19_500)] { hold(tab, from, to) }
-
+  hold_each(tab, [(3200, 3400), (6500, 6550), (19_300, 19_500)])
   var first_take = List<(Int, Text)>()
   for time in 33_000..36_500 by 250 {
     play_to(time)
@@ -213,7 +223,8 @@ test "kept moves look as they did" {
     if time >= 33_500 { first_take.push((time, picture(tab))) }
   }
 
-  finish_and_look_back(tab, [(36_500, 36_600)])
+  hold(tab, 36_500, 36_600)
+  finish_and_look_back(tab)
   retake_from(tab, 6)
   expect Speaker.heard < 33_500 and picture(tab) == first_take[0].1
   for (time, seen) in first_take {
@@ -226,7 +237,8 @@ test "kept moves look as they did" {
 test "a retake can be had by keyboard alone" {
   set_time_limit(120s)
   tab = begin_first_recital()
-  finish_and_look_back(tab, [(4500, 4550), (6000, 6050)])
+  hold_each(tab, [(4500, 4550), (6000, 6050)])
+  finish_and_look_back(tab)
   expect tab.is_focused(css("h2")) and tab.is_disabled("Take it from here")
 
   for _ in 0..8 {
@@ -246,7 +258,8 @@ test "an upright phone has room for the glass and the retake, however many slips
   tab.visit("/")
   for button in ["Take your seat", "Begin"] { tab.click(button) }
 
-  finish_and_look_back(tab, List.filled_by(8, i => (500 * i, 500 * i + 50)))
+  hold_each(tab, List.filled_by(8, i => (500 * i, 500 * i + 50)))
+  finish_and_look_back(tab)
   tab.resize(360, 640)
   for target in ["header button", "figure", "footer button"] {
     box = tab.bounding_box(css(target))

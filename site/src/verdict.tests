@@ -3,8 +3,8 @@
 import random
 import test_tabs { BrowserTab, css }
 import ./helpers {
-  FakeSpeaker, begin_recital_of, bring, finish_and_look_back, hold, play_to, play_to_the_end,
-  retake_from,
+  FakeSpeaker, begin_recital_of, bring, finish_and_look_back, hold, hold_each, play_to,
+  play_to_the_end, retake_from,
 }
 import ./rules/listening { Noise }
 import ./rules/music { Note }
@@ -173,21 +173,20 @@ test "so is one with another year's toffee" {
 fn expect_retakes_to_match(tab: BrowserTab, year: Int) {
   var moves = play_at_random(tab, u64(year))
   for take_number in 1..=2 {
-    finish_and_look_back(tab, [])
+    finish_and_look_back(tab)
     moves.truncate(moves.size / 2)
     retake_from(tab, moves.size + 1)
     moves.append(play_at_random(tab, u64(year + 100 * take_number)))
   }
 
   noises = copy Speaker.noises
-  finish_and_look_back(tab, [])
+  finish_and_look_back(tab)
   (card, humming) = (tab.texts(css(".pages")), copy Speaker.cues)
   tab.click("The walk home")
   aims = tab.texts(css(".verdict li"))
 
   tab.click("Try again")
-  for (from, to) in moves { hold(tab, from, to) }
-
+  hold_each(tab, moves)
   expect Speaker.noises == noises
   play_to_the_end()
   expect Speaker.cues == humming and tab.texts(css(".verdict li")) == aims

@@ -1,6 +1,6 @@
 import test_tabs { css }
 import ./helpers {
-  FakeSpeaker, begin_first_recital, first_recital_holds, hold, play_to, play_to_the_end,
+  FakeSpeaker, begin_first_recital, first_recital_holds, hold, hold_each, play_to, play_to_the_end,
 }
 import ./rules/pieces { largo }
 import ./sound/speaker { Cue, Speaker }
@@ -10,8 +10,7 @@ with test_tabs, Speaker = FakeSpeaker {}
 test "after a perfect recital she hums the whole tune" {
   tab = begin_first_recital()
   expect Speaker.cues[..44] == largo.notes.map(note => Cue.bowed(note))
-  for (from, to) in first_recital_holds { hold(tab, from, to) }
-
+  hold_each(tab, first_recital_holds)
   play_to_the_end()
   expect tab.texts(css(".verdict .met"))
     == ["Toffee unwrapped", "Nobody turned round", "She hums 22 of 22 notes"]
@@ -56,8 +55,7 @@ test "trying again starts with a fresh toffee and a clean record" {
 test "on a short phone, the verdict covers none of Gran" {
   set_time_limit(120s)
   tab = begin_first_recital()
-  for (from, to) in first_recital_holds { hold(tab, from, to) }
-
+  hold_each(tab, first_recital_holds)
   play_to_the_end()
   tab.resize(360, 560)
   (pavement, verdict) = (tab.bounding_box(css(".pavement")), tab.bounding_box(css(".verdict")))

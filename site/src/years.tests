@@ -1,6 +1,7 @@
 import test_tabs { css, open_tab }
 import ./helpers {
-  FakeSpeaker, begin_first_recital, first_recital_holds, hold, play_to, play_to_the_end,
+  FakeSpeaker, begin_first_recital, first_recital_holds, hold, hold_each, perfect_holds, play_to,
+  play_to_the_end,
 }
 import ./rules/programme { recitals }
 import ./rules/rehearsal { perfect_plan, perform }
@@ -31,8 +32,7 @@ test "a year keeps its best window" {
   ] {
     tab.click(css("nav button:first-child"))
     tab.click("Begin")
-    for (from, to) in holds { hold(tab, from, to) }
-
+    hold_each(tab, holds)
     play_to_the_end()
     tab.click("All years")
     expect Speaker.cues.is_empty()
@@ -48,10 +48,7 @@ test "a whole lifetime can be played perfectly, and the last humming is yours" {
   for recital in recitals {
     tab.click("Begin")
     expect Speaker.cues[..Speaker.cues.size - 1] == recital.piece.notes.map(note => Cue.bowed(note))
-    for move in perfect_plan(recital.piece, recital.wrapper) else panic("there's no plan") {
-      hold(tab, move.from, move.to)
-    }
-
+    hold_each(tab, perfect_holds(recital))
     play_to_the_end()
     expect tab.count(css(".verdict .met")) == 3
     expect tab.count(css(".gran")) == (if recital.age == 45 { 0 } else { 1 })
@@ -105,8 +102,7 @@ test "a worse evening in another tab doesn't replace a better one" {
   for tab in [first, second] { tab.click("Take your seat") }
 
   first.click("Begin")
-  for (from, to) in first_recital_holds { hold(first, from, to) }
-
+  hold_each(first, first_recital_holds)
   play_to_the_end()
   second.click("Begin")
   play_to_the_end()
@@ -116,8 +112,7 @@ test "a worse evening in another tab doesn't replace a better one" {
 
 test "an evening is kept if you leave during the applause" {
   tab = begin_first_recital()
-  for (from, to) in first_recital_holds { hold(tab, from, to) }
-
+  hold_each(tab, first_recital_holds)
   play_to(45_000)
   for button in ["Pause", "Programme", "All years"] { tab.click(button) }
 
@@ -129,7 +124,7 @@ test "an evening is kept just when its solo has ended, however and whenever you 
   end = recitals[0].piece.end
   time = end + each(-1, 0, 1500, 3799)
   tab = begin_first_recital()
-  for (from, to) in first_recital_holds[..5] { hold(tab, from, to) }
+  hold_each(tab, first_recital_holds[..5])
 
   // The last twist comes as late as it can, so an evening that's kept too soon has no toffee.
   hold(tab, end - 1, end - 1)
