@@ -1,17 +1,14 @@
 import test_tabs { BrowserTab, css, open_tab }
 import ./helpers {
-  FakeSpeaker, begin_first_recital, bring, choose_toffee_of, finish_and_look_back,
-  first_recital_holds, hold, hold_each, open_full_album, play_to, play_to_the_end, retake_from,
+  FakeSpeaker, aims, aims_met, begin_first_recital, bring, choose_toffee_of, finish_and_look_back,
+  first_recital_holds, hold, hold_each, open_full_album, perfect, play_to, play_to_the_end,
+  retake_from,
 }
 import ./rules/listening { NoiseKind }
 import ./rules/programme { recitals }
 import ./sound/speaker { Speaker }
 
 with test_tabs, Speaker = FakeSpeaker {}
-
-const perfect = "Toffee unwrapped, Nobody turned round, She hums 22 of 22 notes"
-
-fn aims(tab: BrowserTab) -> Text { tab.texts(css(".verdict li")).join(", ") }
 
 fn sweet(tab: BrowserTab) -> Text { tab.texts(css("p.sweet")).join("") }
 
@@ -289,7 +286,7 @@ test "every toffee that's offered is the one that's drawn, sounded and judged" {
     moves = Speaker.noises.count(noise => noise.kind != :creak)
     expect starts_of(:creak).size == (if other.wrapper.is_stiff { moves } else { 0 })
     play_to_the_end()
-    expect tab.count(css(".verdict .met")) == 3
+    expect aims_met(tab).size == 3
     tab.click("My turn")
   }
 }

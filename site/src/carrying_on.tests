@@ -1,6 +1,6 @@
 import test_tabs { BrowserTab, css }
 import ./helpers {
-  FakeSpeaker, begin_first_recital, begin_recital_of, hold, play_to, play_to_the_end,
+  FakeSpeaker, aims, begin_first_recital, begin_recital_of, hold, play_to, play_to_the_end,
 }
 import ./rules/listening { Noise }
 import ./sound/speaker { Speaker }
@@ -17,7 +17,7 @@ test "a double click on Carry on makes no noise" {
   tab.double_click("Carry on")
   expect Speaker.noises.is_empty()
   play_to_the_end()
-  expect tab.is_visible("Nobody turned round") and tab.is_visible("She hums 22 of 22 notes")
+  expect aims(tab) == "Toffee still wrapped, Nobody turned round, She hums 22 of 22 notes"
 }
 
 test "a finger counts from 500 ms after a pause" {
@@ -65,7 +65,7 @@ test "the space bar can hurry back to a peel" {
     Noise { kind: :rustle, start: 4700, end: 5500 },
   ]
   play_to_the_end()
-  expect tab.is_visible("Nobody turned round") and tab.is_visible("She hums 37 of 37 notes")
+  expect aims(tab) == "Toffee still wrapped, Nobody turned round, She hums 37 of 37 notes"
 }
 
 fn end_pause(tab: BrowserTab, way: Str) {

@@ -1,6 +1,6 @@
 import random
 import test_tabs { BrowserTab, css }
-import ./helpers { FakeSpeaker, begin_recital_of, play_to, play_to_the_end }
+import ./helpers { FakeSpeaker, aims, aims_met, begin_recital_of, play_to, play_to_the_end }
 import ./rules/programme { recitals }
 import ./rules/rehearsal { perfect_plan, perform }
 import ./sound/speaker { Speaker }
@@ -21,8 +21,7 @@ test "a demonstration is perfect at six frames a second" {
   for time in 0..47_000 by 170 { play_to(time) }
 
   play_to_the_end()
-  expect tab.texts(css(".verdict li"))
-    == ["Toffee unwrapped", "Nobody turned round", "She hums 37 of 37 notes"]
+  expect aims(tab) == "Toffee unwrapped, Nobody turned round, She hums 37 of 37 notes"
 }
 
 test "every demonstration sounds just its plan, whenever the frames come" {
@@ -38,7 +37,7 @@ test "every demonstration sounds just its plan, whenever the frames come" {
   plan = perfect_plan(piece, wrapper) else panic("there's no plan")
   expect Speaker.noises == perform(piece, wrapper, plan).noises(piece.end)
   play_to_the_end()
-  expect tab.count(css(".verdict .met")) == 3
+  expect aims_met(tab).size == 3
 }
 
 test "a demonstration shows each move when its time comes" {

@@ -1,6 +1,6 @@
 // A browser sends no click for a tap that's made while another finger is down.
 import test_tabs { BrowserTab, css }
-import ./helpers { FakeSpeaker, open_full_album, play_to, play_to_the_end }
+import ./helpers { FakeSpeaker, aims, open_full_album, play_to, play_to_the_end }
 import ./rules/listening { Noise }
 import ./sound/speaker { Speaker }
 
@@ -44,7 +44,7 @@ test "a second finger can tap Pause while the first is peeling" {
   play_to(7000)
   expect Speaker.noises.size == 1
   play_to_the_end()
-  expect tab.is_visible("Nobody turned round") and tab.is_visible("She hums 37 of 37 notes")
+  expect aims(tab) == "Toffee still wrapped, Nobody turned round, She hums 37 of 37 notes"
 }
 
 test "a tap on Pause pauses and lets go whatever else is down, and lifting that does nothing" {

@@ -97,6 +97,11 @@ pub fn finish_and_look_back(tab: BrowserTab) {
   tab.click("Look back")
 }
 
+// What the walk home says of the three aims, and which of them it ticks.
+pub fn aims(tab: BrowserTab) -> Text { tab.texts(css(".verdict li")).join(", ") }
+
+pub fn aims_met(tab: BrowserTab) -> List<Text> { tab.texts(css(".verdict .met")) }
+
 // Moves are numbered from 1.
 pub fn retake_from(tab: BrowserTab, move: Int) {
   tab.click(css(".moves label:nth-of-type({move}) input"))
@@ -112,6 +117,9 @@ pub const first_recital_holds = [
   (27_900, 29_500),
   (33_000, 33_050),
 ]
+
+// What the walk home says after those holds.
+pub const perfect = "Toffee unwrapped, Nobody turned round, She hums 22 of 22 notes"
 
 // The search's way through a recital, with its own toffee.
 pub fn perfect_holds(recital: Recital) -> List<(Int, Int)> {
@@ -130,17 +138,27 @@ pub fn begin_recital_of(year: Int) -> BrowserTab {
   tab
 }
 
-// The album is as if you had sat still through all seven recitals.
-pub fn open_full_album() -> BrowserTab {
-  windows = recitals.map(recital => {
-    kept = recital.piece.tune.map(tone => "{tone.place}").join(",")
-    "[{recital.year()}," + `{"is_unwrapped":false,"is_unnoticed":true,"kept":[` + kept + "]}]"
-  })
+// A window that has the tune's first `notes`, and turned no heads. One from before there were
+// retakes has no `is_retaken`.
+pub data SavedWindow { year: Int, notes: Int, is_unwrapped: Bool = false, is_retaken: Bool? = none }
 
+// This is written by hand, so that a change to how the page saves can't change it too.
+fn SavedWindow.json(self) -> Text {
+  kept = List.filled_by(@notes, place => "{place}").join(",")
+  mark = if @is_retaken is some(is_retaken) { ",\"is_retaken\":{is_retaken}" } else { "" }
+  "[{@year},\{\"is_unwrapped\":{@is_unwrapped},\"is_unnoticed\":true,\"kept\":[{kept}]{mark}}]"
+}
+
+pub fn open_album(windows: [SavedWindow]) -> BrowserTab {
   tab = open_tab("/")
-  tab.store(:local, "toffee-album", `{"by_year":[` + windows.join(",") + "]}")
+  tab.store(:local, "toffee-album", `{"by_year":[` + windows.map(it => it.json()).join(",") + "]}")
   tab.reload()
   tab
+}
+
+// The album is as if you had sat still through all seven recitals.
+pub fn open_full_album() -> BrowserTab {
+  open_album(recitals.map(it => SavedWindow { year: it.year(), notes: it.piece.tune.size }))
 }
 
 pub fn choose_toffee_of(tab: BrowserTab, year: Int) {

@@ -1,8 +1,8 @@
 import random
 import test_tabs { css, wait }
 import ./helpers {
-  FakeSpeaker, begin_first_recital, begin_recital_of, give_sound_back, play_to, play_to_the_end,
-  stop_sound,
+  FakeSpeaker, aims, begin_first_recital, begin_recital_of, give_sound_back, play_to,
+  play_to_the_end, stop_sound,
 }
 import ./rules/listening { Noise }
 import ./sound/speaker { Speaker }
@@ -20,7 +20,7 @@ test "a recital waits for the player, even if the browser gives its sound back" 
   expect tab.is_visible("The bow waits") and Speaker.is_paused
   tab.click("Carry on")
   play_to_the_end()
-  expect tab.is_visible("Nobody turned round") and tab.is_visible("She hums 22 of 22 notes")
+  expect aims(tab) == "Toffee still wrapped, Nobody turned round, She hums 22 of 22 notes"
 }
 
 test "the wrapper is let go when the browser stops the sound" {
@@ -39,7 +39,7 @@ test "the wrapper is let go when the browser stops the sound" {
     Noise { kind: :creak, start: 4250, end: 4410 },
   ]
   play_to_the_end()
-  expect tab.is_visible("Nobody turned round") and tab.is_visible("She hums 17 of 17 notes")
+  expect aims(tab) == "Toffee still wrapped, Nobody turned round, She hums 17 of 17 notes"
 }
 
 test "no press counts while the sound is still withheld" {
@@ -67,8 +67,7 @@ test "a demonstration that's interrupted is still perfect" {
   give_sound_back()
   tab.click("Carry on")
   play_to_the_end()
-  expect tab.texts(css(".verdict li"))
-    == ["Toffee unwrapped", "Nobody turned round", "She hums 37 of 37 notes"]
+  expect aims(tab) == "Toffee unwrapped, Nobody turned round, She hums 37 of 37 notes"
 }
 
 // The last two are the player's, who clicks Pause instead if there's no card to choose from.

@@ -1,6 +1,6 @@
 import test_tabs { css }
 import ./helpers {
-  FakeSpeaker, begin_first_recital, begin_recital_of, finish_and_look_back, hold, hold_each,
+  FakeSpeaker, aims, begin_first_recital, begin_recital_of, finish_and_look_back, hold, hold_each,
   play_to,
 }
 import ./sound/speaker { Speaker }
@@ -67,8 +67,7 @@ test "the button or Escape goes back to the same walk home" {
   finish_and_look_back(tab)
   if each(true, false) { tab.click("The walk home") } else { tab.press("escape") }
 
-  expect tab.texts(css(".verdict li"))
-    == ["Toffee still wrapped", "Heads turned 3 times", "She hums 21 of 22 notes"]
+  expect aims(tab) == "Toffee still wrapped, Heads turned 3 times, She hums 21 of 22 notes"
 }
 
 test "the slips are listed in order, with what's left of the wrapper" {

@@ -1,20 +1,13 @@
 import test_tabs { BrowserTab, css, open_tab }
 import ./helpers {
-  FakeSpeaker, begin_first_recital, begin_recital_of, finish_and_look_back, first_recital_holds,
-  give_sound_back, hold, hold_each, perfect_holds, play_to, retake_from, stop_sound,
+  FakeSpeaker, SavedWindow, aims, aims_met, begin_first_recital, begin_recital_of,
+  finish_and_look_back, first_recital_holds, give_sound_back, hold, hold_each, open_album, perfect,
+  perfect_holds, play_to, retake_from, stop_sound,
 }
 import ./rules/programme { recitals }
 import ./sound/speaker { Speaker }
 
 with test_tabs, Speaker = FakeSpeaker {}
-
-const perfect = "Toffee unwrapped, Nobody turned round, She hums 22 of 22 notes"
-
-// Goes from looking back to the walk home, and reads it.
-fn verdict(tab: BrowserTab) -> Text {
-  tab.click("The walk home")
-  tab.texts(css(".verdict h2, .verdict li")).join(", ")
-}
 
 fn windows() -> List<Text> {
   tab = open_tab("/")
@@ -42,7 +35,8 @@ test "a slip can be mended, and the album says that it was" {
   hold_each(tab, first_recital_holds[4..])
   finish_and_look_back(tab)
   expect tab.is_visible("No slips")
-  expect verdict(tab) == "Walking home, 1968 · 1 retake, {perfect}"
+  tab.click("The walk home")
+  expect tab.is_visible("Walking home, 1968 · 1 retake") and aims(tab) == perfect
   tab.reload()
   expect tab.texts(css("nav button:first-child")) == ["1968 perfect retaken"]
 }
@@ -59,12 +53,15 @@ test "playing straight through takes the mark away, and no retake brings it back
 
   hold_each(tab, first_recital_holds)
   finish_and_look_back(tab)
-  expect windows()[0] == "1968 perfect" and verdict(tab) == "Walking home, 1968, {perfect}"
+  expect windows()[0] == "1968 perfect"
+  tab.click("The walk home")
+  expect tab.is_visible("Walking home, 1968") and aims(tab) == perfect
   tab.click("Look back")
   retake_from(tab, 6)
   hold(tab, 33_000, 33_050)
   finish_and_look_back(tab)
-  expect verdict(tab) == "Walking home, 1968 · 1 retake, {perfect}"
+  tab.click("The walk home")
+  expect tab.is_visible("Walking home, 1968 · 1 retake") and aims(tab) == perfect
   expect windows()[0] == "1968 perfect"
 }
 
@@ -79,7 +76,8 @@ test "nothing that's dropped counts, for or against" {
   expect Speaker.from == 24_900
   expect Speaker.noises.map(noise => noise.start) == [4500, 7000, 10_500, 18_000, 30_000]
   finish_and_look_back(tab)
-  expect verdict(tab).ends_with("Toffee still wrapped, Heads turned once, She hums 21 of 22 notes")
+  tab.click("The walk home")
+  expect aims(tab) == "Toffee still wrapped, Heads turned once, She hums 21 of 22 notes"
 
   // Measuring moves the test to Chromium, where the second click lands on the picture.
   for button in ["Look back", "1. Twist round 1, 4.5 s"] { tab.click(button) }
@@ -90,8 +88,9 @@ test "nothing that's dropped counts, for or against" {
   play_to(40_000)
   expect Speaker.from == 1500 and Speaker.noises.is_empty()
   finish_and_look_back(tab)
-  expect verdict(tab)
-    .ends_with("2 retakes, Toffee still wrapped, Nobody turned round, She hums 22 of 22 notes")
+  tab.click("The walk home")
+  expect tab.is_visible("Walking home, 1968 · 2 retakes")
+  expect aims(tab) == "Toffee still wrapped, Nobody turned round, She hums 22 of 22 notes"
   expect windows()[0] == "1968 perfect"
 }
 
@@ -109,7 +108,8 @@ test "a creak's slip chooses its move, and a kept move creaks and holds up the n
     == [(:crackle, 3200), (:creak, 4250), (:crackle, 6500), (:creak, 7400)]
   finish_and_look_back(tab)
   expect tab.texts(css(".moves label")) == ["1. Twist round 1, 3.2 s", "2. Twist round 1, 6.5 s"]
-  expect verdict(tab).ends_with("Nobody turned round, She hums 17 of 17 notes")
+  tab.click("The walk home")
+  expect aims(tab) == "Toffee still wrapped, Nobody turned round, She hums 17 of 17 notes"
 }
 
 test "no pause or interruption alters a kept move" {
@@ -126,19 +126,16 @@ test "no pause or interruption alters a kept move" {
   expect Speaker.from == 4000 and tab.count(css("li.current:nth-child(2)")) == 1
   expect Speaker.noises.map(noise => (noise.start, noise.end)) == [(3600, 6100), (9100, 10_900)]
   finish_and_look_back(tab)
-  expect verdict(tab).ends_with("Nobody turned round, She hums 37 of 37 notes")
+  tab.click("The walk home")
+  expect aims(tab) == "Toffee still wrapped, Nobody turned round, She hums 37 of 37 notes"
 }
 
 test "a retake replaces an old album's window only if it's better" {
   set_time_limit(120s)
-  tab = open_tab("/")
-  saved = [(1968, 22), (1972, recitals[1].piece.tune.size - 1)].map(((year, notes)) => {
-    kept = List.filled_by(notes, place => "{place}").join(",")
-    "[{year}," + `{"is_unwrapped":true,"is_unnoticed":true,"kept":[` + kept + "]}]"
-  })
-
-  tab.store(:local, "toffee-album", `{"by_year":[` + saved.join(",") + "]}")
-  tab.reload()
+  tab = open_album([
+    SavedWindow { year: 1968, notes: 22, is_unwrapped: true },
+    SavedWindow { year: 1972, notes: recitals[1].piece.tune.size - 1, is_unwrapped: true },
+  ])
   expect windows() == ["1968 perfect", "1972 1 gap"]
   tab.click("1968 perfect")
   for recital in recitals[..2] {
@@ -149,7 +146,8 @@ test "a retake replaces an old album's window only if it's better" {
     retake_from(tab, 2)
     hold_each(tab, holds[1..])
     finish_and_look_back(tab)
-    expect verdict(tab).contains("1 retake") and tab.count(css(".verdict .met")) == 3
+    tab.click("The walk home")
+    expect tab.is_visible("Walking home, {recital.year()} · 1 retake") and aims_met(tab).size == 3
     tab.click("The years pass")
   }
 
@@ -171,7 +169,9 @@ test "an abandoned retake leaves the album alone, and the next evening is a fres
   play_to(0)
   tab.click(css("#chapel"))
   finish_and_look_back(tab)
-  expect verdict(tab).starts_with("Walking home, 1968, Toffee still wrapped, Heads turned once")
+  tab.click("The walk home")
+  expect tab.is_visible("Walking home, 1968")
+  expect aims(tab) == "Toffee still wrapped, Heads turned once, She hums 22 of 22 notes"
 }
 
 test "a press counts from the music's start and the last kept release, however long it's held" {

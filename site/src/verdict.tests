@@ -3,7 +3,7 @@
 import random
 import test_tabs { BrowserTab, css }
 import ./helpers {
-  FakeSpeaker, begin_recital_of, bring, finish_and_look_back, hold, hold_each, play_to,
+  FakeSpeaker, aims, begin_recital_of, bring, finish_and_look_back, hold, hold_each, play_to,
   play_to_the_end, retake_from,
 }
 import ./rules/listening { Noise }
@@ -183,13 +183,13 @@ fn expect_retakes_to_match(tab: BrowserTab, year: Int) {
   finish_and_look_back(tab)
   (card, humming) = (tab.texts(css(".pages")), copy Speaker.cues)
   tab.click("The walk home")
-  aims = tab.texts(css(".verdict li"))
+  retaken_aims = aims(tab)
 
   tab.click("Try again")
   hold_each(tab, moves)
   expect Speaker.noises == noises
   play_to_the_end()
-  expect Speaker.cues == humming and tab.texts(css(".verdict li")) == aims
+  expect Speaker.cues == humming and aims(tab) == retaken_aims
   tab.click("Look back")
   expect tab.texts(css(".pages")) == card
 }

@@ -1,6 +1,7 @@
 import test_tabs { css }
 import ./helpers {
-  FakeSpeaker, begin_first_recital, first_recital_holds, hold, hold_each, play_to, play_to_the_end,
+  FakeSpeaker, aims, aims_met, begin_first_recital, first_recital_holds, hold, hold_each, perfect,
+  play_to, play_to_the_end,
 }
 import ./rules/pieces { largo }
 import ./sound/speaker { Cue, Speaker }
@@ -12,8 +13,7 @@ test "after a perfect recital she hums the whole tune" {
   expect Speaker.cues[..44] == largo.notes.map(note => Cue.bowed(note))
   hold_each(tab, first_recital_holds)
   play_to_the_end()
-  expect tab.texts(css(".verdict .met"))
-    == ["Toffee unwrapped", "Nobody turned round", "She hums 22 of 22 notes"]
+  expect aims(tab) == perfect and aims_met(tab).size == 3
   expect tab.has_text(css(".remark"), "You can come again next year")
   expect tab.count(css(".petal.kept")) == 22 and tab.count(css(".hub.kept")) == 1
   expect Speaker.cues == largo.tune.map(tone => Cue.hummed(tone, :gran))
@@ -26,9 +26,8 @@ test "a note that's covered both times is a gap in the humming, and a clear pane
   hold(tab, 7000, 7050)
   hold(tab, 26_800, 26_850)
   play_to_the_end()
-  expect tab.texts(css(".verdict li"))
-    == ["Toffee still wrapped", "Nobody turned round", "She hums 21 of 22 notes"]
-  expect tab.texts(css(".verdict .met")) == ["Nobody turned round"]
+  expect aims(tab) == "Toffee still wrapped, Nobody turned round, She hums 21 of 22 notes"
+  expect aims_met(tab) == ["Nobody turned round"]
   expect tab.count(css(".petal.clear")) == 1 and tab.count(css(".hub.kept")) == 0
 
   if each(false, true) { tab.click("Hum it again") }

@@ -1,7 +1,7 @@
 import test_tabs { css, open_tab }
 import ./helpers {
-  FakeSpeaker, begin_first_recital, first_recital_holds, hold, hold_each, perfect_holds, play_to,
-  play_to_the_end,
+  FakeSpeaker, SavedWindow, aims_met, begin_first_recital, first_recital_holds, hold, hold_each,
+  open_album, perfect_holds, play_to, play_to_the_end,
 }
 import ./rules/programme { recitals }
 import ./rules/rehearsal { perfect_plan, perform }
@@ -50,7 +50,7 @@ test "a whole lifetime can be played perfectly, and the last humming is yours" {
     expect Speaker.cues[..Speaker.cues.size - 1] == recital.piece.notes.map(note => Cue.bowed(note))
     hold_each(tab, perfect_holds(recital))
     play_to_the_end()
-    expect tab.count(css(".verdict .met")) == 3
+    expect aims_met(tab).size == 3
     expect tab.count(css(".gran")) == (if recital.age == 45 { 0 } else { 1 })
     if recital.age < 45 { tab.click("The years pass") }
   }
@@ -86,7 +86,7 @@ test "a demonstration plays perfectly, ignores your hands and isn't remembered" 
 
   expect Speaker.noises == perform(piece, wrapper, plan).noises(piece.end)
   play_to_the_end()
-  expect tab.count(css(".verdict .met")) == 3
+  expect aims_met(tab).size == 3
   expect tab.stored_keys(:local).is_empty()
 
   tab.click("My turn")
@@ -143,10 +143,7 @@ test "an evening is kept just when its solo has ended, however and whenever you 
 }
 
 test "a window is marked only if it was saved as retaken" {
-  tab = open_tab("/")
-  (field, mark) = each(("", ""), (`,"is_retaken":false`, ""), (`,"is_retaken":true`, " retaken"))
-  memory = `{"is_unwrapped":false,"is_unnoticed":true,"kept":[0]` + field + "}"
-  tab.store(:local, "toffee-album", `{"by_year":[[1968,` + memory + "]]}")
-  tab.reload()
+  (is_retaken, mark) = each((none, ""), (some(false), ""), (some(true), " retaken"))
+  tab = open_album([SavedWindow { year: 1968, notes: 1, is_retaken }])
   expect tab.texts(css("nav button:first-child")) == ["1968 no toffee{mark}"]
 }
