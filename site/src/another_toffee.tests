@@ -1,8 +1,7 @@
 import test_tabs { BrowserTab, css, open_tab }
 import ./helpers {
   FakeSpeaker, aims, aims_met, begin_first_recital, bring, choose_toffee_of, finish_and_look_back,
-  first_recital_holds, hold, hold_each, open_full_album, perfect, play_to, play_to_the_end,
-  retake_from,
+  first_recital_holds, hold, hold_each, perfect, play_to, play_to_the_end, retake_from, revisit,
 }
 import ./rules/listening { NoiseKind }
 import ./rules/programme { recitals }
@@ -42,8 +41,7 @@ test "the only year with a window has no choice" {
 }
 
 test "a toffee that couldn't be opened perfectly is listed, but can't be chosen" {
-  tab = open_full_album()
-  tab.click("1977 no toffee")
+  tab = revisit(1977)
   expect tab.count(css("option")) == 7
     and tab.texts(css("option[disabled]")) == [
       "1972 · Rum toffee in cellophane (won’t fit this tune)",
@@ -216,8 +214,7 @@ test "every way of starting again keeps the toffee" {
 
 test "a toffee can be chosen by keyboard alone, which passes over those that won't fit" {
   set_time_limit(120s)
-  tab = open_full_album()
-  tab.click("1977 no toffee")
+  tab = revisit(1977)
 
   // Measuring moves the test to Chromium, where the list is the browser's own.
   expect tab.bounding_box("Bring").width > 0.0
@@ -274,8 +271,7 @@ test "a retake with another toffee isn't saved, even if you then go back to the 
 test "every toffee that's offered is the one that's drawn, sounded and judged" {
   set_time_limit(120s)
   tonight = recitals[each(0..recitals.size)]
-  tab = open_full_album()
-  tab.click("{tonight.year()} no toffee")
+  tab = revisit(tonight.year())
   for other in recitals {
     if tonight.year() == 1977 and other.year() is 1972 | 1996 | 2005 { continue }
     choose_toffee_of(tab, other.year())

@@ -1,6 +1,8 @@
 import random
-import test_tabs { BrowserTab, css }
-import ./helpers { FakeSpeaker, aims, aims_met, begin_recital_of, play_to, play_to_the_end }
+import test_tabs { BrowserTab, css, open_tab }
+import ./helpers {
+  FakeSpeaker, aims, aims_met, begin_recital_of, bring, play_to, play_to_the_end, revisit,
+}
 import ./rules/programme { recitals }
 import ./rules/rehearsal { perfect_plan, perform }
 import ./sound/speaker { Speaker }
@@ -54,4 +56,44 @@ test "a demonstration shows each move when its time comes" {
 
   play_to(11_590)
   expect (tab.attribute(css("li.peel"), "style") else "").contains("20%")
+}
+
+fn noises() -> List<Text> {
+  Speaker.noises.map(it => "{it.kind.name} {it.start}-{it.end}")
+}
+
+test "the first demonstration has these moves" {
+  tab = revisit(1968)
+  tab.click("Show me how")
+  play_to(42_000)
+  expect noises() == [
+    "crackle 4340-4520", "crackle 6820-7000", "rustle 10540-12200", "rustle 14260-15300",
+    "rustle 17980-20230", "crackle 32860-33040",
+  ]
+  play_to_the_end()
+  expect tab.is_visible("That’s one way that it might have gone.")
+}
+
+test "the first toffee has these moves in 1985" {
+  tab = bring(1968, 1985)
+  tab.click("Show me how")
+  play_to(51_000)
+  expect noises() == [
+    "crackle 3100-3280", "crackle 3650-3830", "rustle 3850-4700", "rustle 6500-8100",
+    "rustle 15000-17500", "crackle 35400-35580",
+  ]
+}
+
+test "starting again from a demonstration starts your own evening" {
+  tab = open_tab("/")
+  for button in ["Take your seat", "Show me how"] { tab.click(button) }
+
+  play_to(5000)
+  for button in ["Pause", "Start again"] { tab.click(button) }
+
+  play_to(42_000)
+  expect Speaker.noises.is_empty()
+  play_to_the_end()
+  tab.click("All years")
+  expect tab.texts(css("nav button:first-child")) == ["1968 no toffee"]
 }

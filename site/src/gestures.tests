@@ -1,6 +1,6 @@
 import test_tabs { css }
 import ./helpers {
-  FakeSpeaker, begin_first_recital, begin_recital_of, hold, play_to, play_to_the_end,
+  FakeSpeaker, begin_first_recital, begin_recital_of, hold, play_to, play_to_the_end, revisit,
 }
 import ./rules/listening { Noise }
 import ./rules/programme { recitals }
@@ -164,6 +164,14 @@ test "a press counts only if it would sound before the piece ends" {
   expect Speaker.noises.first()?.start == (if is_taken { some(time) } else { none })
   play_to_the_end()
   expect tab.is_visible(if is_taken { "Heads turned once" } else { "Nobody turned round" })
+}
+
+test "a tap during the applause makes no noise, though the hint still asks for one" {
+  tab = revisit(1968)
+  tab.click("Begin")
+  hold(tab, 44_500, 44_550)
+  expect Speaker.cues.last() is some(:applause(start, end)) and start <= 44_500 < end
+  expect Speaker.noises.is_empty() and tab.is_visible("Tap to twist, under the broadest panes")
 }
 
 test "in every recital, the last possible creak comes before the applause" {

@@ -161,6 +161,13 @@ pub fn open_full_album() -> BrowserTab {
   open_album(recitals.map(it => SavedWindow { year: it.year(), notes: it.piece.tune.size }))
 }
 
+// Opens a year's programme, from a full album.
+pub fn revisit(year: Int) -> BrowserTab {
+  tab = open_full_album()
+  tab.click("{year} no toffee")
+  tab
+}
+
 pub fn choose_toffee_of(tab: BrowserTab, year: Int) {
   options = tab.texts(css("option"))
   tab.type("Bring", options.first_where(it => it.starts_with("{year}")) else panic("not listed"))
@@ -168,8 +175,7 @@ pub fn choose_toffee_of(tab: BrowserTab, year: Int) {
 
 // Leaves the programme open.
 pub fn bring(toffee_year: Int, year: Int) -> BrowserTab {
-  tab = open_full_album()
-  tab.click("{year} no toffee")
+  tab = revisit(year)
   choose_toffee_of(tab, toffee_year)
   tab
 }

@@ -1,7 +1,7 @@
 import test_tabs { css }
 import ./helpers {
   FakeSpeaker, aims, begin_first_recital, begin_recital_of, finish_and_look_back, hold, hold_each,
-  play_to,
+  play_to, play_to_the_end, revisit,
 }
 import ./sound/speaker { Speaker }
 
@@ -103,4 +103,15 @@ test "a demonstration can be looked back on, but not retaken" {
   expect sounded >= 12 and tab.count(css(".noise")) == sounded
   expect tab.is_visible("No slips") and tab.count(css(".noticed, .lost, .left")) == 0
   expect not tab.is_visible("Take it from here") and tab.count(css(".moves")) == 0
+}
+
+test "a note is lost though its twin in a later bar was heard" {
+  tab = revisit(1968)
+  tab.click("Begin")
+  hold_each(tab, [(4500, 4550), (24_300, 24_350)])
+  play_to_the_end()
+  expect aims(tab) == "Toffee still wrapped, Heads turned once, She hums 21 of 22 notes"
+  tab.click("Look back")
+  expect tab.texts(css(".slips li"))
+    == ["A crackle had no cover round 2, 24.3 s", "Note 3 was lost round 2, 24.3 s"]
 }

@@ -1,7 +1,7 @@
-import test_tabs { css }
+import test_tabs { BrowserTab, css, open_tab }
 import ./helpers {
   FakeSpeaker, aims, aims_met, begin_first_recital, first_recital_holds, hold, hold_each, perfect,
-  play_to, play_to_the_end,
+  play_to, play_to_the_end, revisit,
 }
 import ./rules/pieces { largo }
 import ./sound/speaker { Cue, Speaker }
@@ -59,4 +59,57 @@ test "on a short phone, the verdict covers none of Gran" {
   tab.resize(360, 560)
   (pavement, verdict) = (tab.bounding_box(css(".pavement")), tab.bounding_box(css(".verdict")))
   expect pavement.y + pavement.height <= verdict.y and tab.bounding_box(css(".stone")).y >= 0.0
+}
+
+fn remark(tab: BrowserTab) -> Text { tab.texts(css(".remark")).join("") }
+
+test "if you sit still, the toffee will keep" {
+  (year, handbags, words) = each(
+    (1968, 0, "“Never mind,” she says. “It’ll keep.”"),
+    (2006, 1, "You put it back in your pocket. It’ll keep."),
+  )
+  tab = revisit(year)
+  tab.click("Begin")
+  expect tab.count(css("#chapel .handbag")) == handbags
+  play_to_the_end()
+  expect remark(tab) == words
+}
+
+// With an empty album, this is README.md's example.
+test "if she has the toffee and the tune, she remarks on the heads that turned" {
+  tab = if each(true, false) { revisit(1968) } else { open_tab("/") }
+  if tab.is_visible("Take your seat") { tab.click("Take your seat") }
+  tab.click("Begin")
+  hold_each(tab, [
+    (500, 550), (7000, 7050), (10_500, 12_200), (18_000, 20_300), (27_900, 29_500),
+    (33_000, 33_050),
+  ])
+  play_to_the_end()
+  expect aims(tab) == "Toffee unwrapped, Heads turned once, She hums 22 of 22 notes"
+  expect remark(tab) == "“Mrs Pugh had a good look at us,” she says. “It’ll give her an interest.”"
+}
+
+test "if the tune has gaps, she remarks on those first, and the album counts them" {
+  tab = revisit(1968)
+  tab.click("Begin")
+  hold_each(tab, [(4500, 4550), (7000, 7050), (23_000, 28_000), (33_000, 33_050)])
+  play_to_the_end()
+  expect aims(tab) == "Toffee unwrapped, Heads turned once, She hums 20 of 22 notes"
+  expect remark(tab) == "“Now how did that bit go?” she says. “I can’t have been listening.”"
+  tab.click("All years")
+  expect tab.texts(css("nav button:first-child")) == ["1968 2 gaps"]
+}
+
+test "alone, you eat the toffee, and think of what she would have done" {
+  (last_tap, turns, notes, words) = each(
+    (10_200, 6, 22, "People turned round. She would have looked straight back at them."),
+    (26_000, 7, 19, "You stop at the gaps, and wait for her to ask how that bit went."),
+  )
+  tab = revisit(2006)
+  tab.click("Begin")
+  hold_each(tab, [(500, 550), (1000, 1050), (3000, 8000), (last_tap, last_tap + 50)])
+  expect tab.is_visible("It tastes the same.")
+  play_to_the_end()
+  expect aims(tab) == "Toffee unwrapped, Heads turned {turns} times, You hum {notes} of 22 notes"
+  expect remark(tab) == words
 }
