@@ -2,16 +2,16 @@
 // With forced colors, every word and every button's icon is legible, on every screen.
 import assert from "node:assert/strict"
 import { contrastsOf, forceColors, legible, look } from "./support/eyes.mjs"
-import { play } from "./support/hands.mjs"
+import { play } from "./support/play.mjs"
 
 const faint = []
 for (const scheme of ["light", "dark"]) {
-  await play(async (hands) => {
+  await play(async (page) => {
     const read = async (screen) => {
       for (const size of [[1000, 700], [360, 640]]) {
-        await forceColors(hands, scheme, size)
-        await look(hands)
-        const contrasts = Object.entries(await contrastsOf(hands))
+        await forceColors(page, scheme, size)
+        await look(page)
+        const contrasts = Object.entries(await contrastsOf(page))
         assert(contrasts.length > 3, `there's nothing to read on ${screen}`)
         for (const [name, contrast] of contrasts) {
           if (contrast < legible) faint.push(`${scheme}, ${size[0]} wide, ${screen}: ${name}`)
@@ -20,7 +20,7 @@ for (const scheme of ["light", "dark"]) {
     }
 
     // This leaves years that are locked, and a window that's marked as retaken.
-    await hands.inPage(async ({ find }) => {
+    await page.run(async ({ find }) => {
       await find("nav")
       const memory = { is_unwrapped: true, is_unnoticed: true, kept: [0], is_retaken: true }
       const newValue = JSON.stringify({ by_year: [1968, 1972].map((year) => [year, memory]) })
@@ -28,23 +28,23 @@ for (const scheme of ["light", "dark"]) {
       dispatchEvent(new StorageEvent("storage", { key: "toffee-album", newValue, storageArea: localStorage }))
     })
     await read("the years")
-    await hands.click("1968")
+    await page.click("1968")
     await read("the programme")
-    await hands.begin("Show me how")
-    await hands.playTo(11_000)
+    await page.begin("Show me how")
+    await page.playTo(11_000)
     await read("a demonstration")
-    await hands.begin("My turn")
-    for (const [from, to] of [[4500, 4550], [8500, 8550], [10_500, 12_800]]) await hands.hold(from, to)
+    await page.begin("My turn")
+    await page.hold([[4500, 4550], [8500, 8550], [10_500, 12_800]], page.space)
     await read("the recital")
-    await hands.click("Pause")
+    await page.click("Pause")
     await read("a pause")
-    await hands.click("Carry on")
-    await hands.hold(24_300, 24_500)
-    await hands.playTo(60_000)
+    await page.click("Carry on")
+    await page.hold([[24_300, 24_500]], page.space)
+    await page.playToTheEnd()
     await read("the walk home")
-    await hands.click("Look back")
+    await page.click("Look back")
     await read("looking back")
-    await hands.click("A crackle had no cover")
+    await page.click("A crackle had no cover")
     await read("a chosen slip")
   })
 }

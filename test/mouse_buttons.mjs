@@ -1,14 +1,14 @@
 #!/usr/bin/env node
 // Only the mouse's main button takes hold and lets go, and it does so as if the others were up.
 import assert from "node:assert/strict"
-import { play } from "./support/hands.mjs"
+import { play } from "./support/play.mjs"
 
-await play(async (hands) => {
+await play(async (page) => {
   for (const [from, to] of [[11_000, 13_000], [10_000, 13_000], [11_000, 11_500]]) {
-    await hands.click("1968")
-    await hands.begin("Begin")
-    await hands.moveTo(await hands.middleOf("#chapel"))
-    for (const time of [4500, 7000]) await hands.hold(time, time + 50)
+    await page.click("1968")
+    await page.begin()
+    await page.moveTo(await page.middleOf("#chapel"))
+    await page.hold([[4500, 4550], [7000, 7050]], page.space)
     const changes = [
       [10_500, "left", true],
       [12_200, "left", false],
@@ -16,29 +16,29 @@ await play(async (hands) => {
       [to, "right", false],
     ]
     for (const [time, button, isDown] of changes.sort((a, b) => a[0] - b[0])) {
-      await hands.playTo(time)
-      await hands.mouse(button, isDown)
+      await page.aimAt(time)
+      await page.mouse(button, isDown)
     }
-    await hands.playTo(60_000)
-    assert.deepEqual(await hands.noises(), [[4500, 4680], [7000, 7180], [10_500, 12_200]])
-    assert.deepEqual(await hands.verdict(), [
+    await page.playToTheEnd()
+    assert.deepEqual(await page.noises(), [[4500, 4680], [7000, 7180], [10_500, 12_200]])
+    assert.deepEqual(await page.verdict(), [
       "Toffee still wrapped",
       "Nobody turned round",
       "She hums 22 of 22 notes",
     ])
-    await hands.click("All years")
+    await page.click("All years")
   }
 })
 
 // Wanders at random, with any buttons down. The model knows only of the main one.
-await play(async (hands) => {
+await play(async (page) => {
   let seed = 1
   const choose = (choices) => choices[(seed = (seed * 16_807) % 2_147_483_647) % choices.length]
-  await hands.click("1977")
-  await hands.begin("Begin")
+  await page.click("1977")
+  await page.begin()
   const places = {
-    picture: await hands.middleOf("#chapel"),
-    pause: await hands.middleOf("button", "Pause"),
+    picture: await page.middleOf("#chapel"),
+    pause: await page.middleOf("button", "Pause"),
     outside: { x: -50, y: 200 },
   }
 
@@ -46,13 +46,13 @@ await play(async (hands) => {
   for (let walk = 0; walk < 24; walk++) {
     const [down, steps, rustles] = [new Set(), [], []]
     let [place, pressedOn, isPaused] = ["picture", null, false]
-    await hands.moveTo(places.picture)
+    await page.moveTo(places.picture)
     for (let time = 1000; time < 5000 && !isPaused; time += 200) {
-      await hands.playTo(time)
+      await page.aimAt(time)
       const step = choose(["left", "left", "right", "middle", "picture", "pause", "outside"])
       if (step in places) {
         steps.push(`to ${(place = step)}`)
-        await hands.moveTo(places[place])
+        await page.moveTo(places[place])
         continue
       }
 
@@ -63,7 +63,7 @@ await play(async (hands) => {
       if (step !== "left" && down.has("left") && pressedOn === "pause") continue
       down[isDown ? "add" : "delete"](step)
       steps.push(`${step} ${isDown ? "down" : "up"}`)
-      await hands.mouse(step, isDown)
+      await page.mouse(step, isDown)
       if (step !== "left") continue
       if (isDown) pressedOn = place
       if (isDown && place === "picture") rustles.push([time, null])
@@ -72,14 +72,14 @@ await play(async (hands) => {
     }
 
     const what = steps.join(", ")
-    assert.deepEqual(await hands.texts("dialog h2"), isPaused ? ["The bow waits"] : [], what)
+    assert.deepEqual(await page.texts("dialog h2"), isPaused ? ["The bow waits"] : [], what)
     if (!isPaused) {
-      await hands.playTo(5000)
+      await page.aimAt(5000)
       if (rustles.at(-1)?.[1] === null) rustles.at(-1)[1] = 5000
-      await hands.click("Pause")
+      await page.click("Pause")
     }
-    for (const button of down) await hands.mouse(button, false)
-    assert.deepEqual(await hands.noises(), rustles, what)
-    await hands.begin("Start again")
+    for (const button of down) await page.mouse(button, false)
+    assert.deepEqual(await page.noises(), rustles, what)
+    await page.begin("Start again")
   }
 })

@@ -11,14 +11,14 @@ export async function forceColors({ tell }, scheme, [width, height]) {
 }
 
 // Waits for any fade to end, and keeps the picture in the page as `latest`, and the last as `earlier`.
-export async function look({ tell, inPage }) {
-  await inPage(async ({ settle }) => {
+export async function look({ tell, run }) {
+  await run(async ({ settle }) => {
     await settle()
     const fades = document.getAnimations().filter((it) => it.effect.getTiming().iterations === 1)
     await Promise.allSettled(fades.map((it) => it.finished))
   })
   const { data } = await tell("Page.captureScreenshot", { optimizeForSpeed: true })
-  await inPage(async (_, png) => {
+  await run(async (_, png) => {
     const bytes = Uint8Array.from(atob(png), (it) => it.charCodeAt(0))
     const picture = await createImageBitmap(new Blob([bytes]))
     const pen = new OffscreenCanvas(picture.width, picture.height).getContext("2d")
@@ -40,8 +40,8 @@ export async function look({ tell, inPage }) {
 
 // The contrast of each piece of text in view, and of each icon in a button, by name. Most of a
 // piece's pixels are its background, and the one that's least like them is its ink.
-export function contrastsOf({ inPage }) {
-  return inPage(() => {
+export function contrastsOf({ run }) {
+  return run(() => {
     const root = document.querySelector("dialog[open]") ?? document.body
     const pieces = [...root.querySelectorAll("button > svg:not(nav *)")].map((icon) => {
       const button = icon.parentElement
@@ -74,7 +74,7 @@ export function contrastsOf({ inPage }) {
 
 // For each match, the share of its width in which something inside its border has changed
 // distinctly between the last two looks.
-export function changesIn({ inPage }, selector) {
+export function changesIn({ run }, selector) {
   const measure = (_, selector, distinct) =>
     [...document.querySelectorAll(selector)].map((element) => {
       const { x, y, width, height } = element.getBoundingClientRect()
@@ -83,5 +83,5 @@ export function changesIn({ inPage }, selector) {
       const changed = after.flatMap((it, i) => (contrast(it, before[i]) >= distinct ? [i % columns] : []))
       return new Set(changed).size / columns
     })
-  return inPage(measure, selector, distinct)
+  return run(measure, selector, distinct)
 }
