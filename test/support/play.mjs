@@ -18,9 +18,10 @@ function fillAlbum(years) {
 // - `tell(command, params)` sends Chromium a command.
 //
 // The page's sound goes to a stand-in, whose clock moves only by `playTo`, unless `hasRealClock`.
-export function play(steps, { yearsBeen = years, hasRealClock = false } = {}) {
+// The other options are the stand-in's.
+export function play(steps, { yearsBeen = years, hasRealClock = false, ...standIn } = {}) {
   const prepare = `() => {
-    if (!${hasRealClock}) (${recordInsteadOfPlaying})(false);
+    if (!${hasRealClock}) (${recordInsteadOfPlaying})(${JSON.stringify(standIn)});
     (${fillAlbum})([${yearsBeen}])
   }`
   return withPage(process.env.SITE, prepare, async (tab) => {

@@ -2,7 +2,7 @@
 import { inPage } from "./chromium.mjs"
 
 // The page gets an audio context that records, and whose clock moves only when it's told to.
-export function recordInsteadOfPlaying(hasEcho, ears = 1, rate = 48_000, seconds = 80) {
+export function recordInsteadOfPlaying({ hasEcho = false, ears = 1, rate = 48_000, seconds = 80 }) {
   window.AudioContext = class extends OfflineAudioContext {
     currentTime = 0
     baseLatency = 0.01
@@ -113,7 +113,7 @@ async function renderAsBase64() {
 export async function record(steps, { yearsBeen = [], hasEcho = false } = {}) {
   const [seen, sound] = await inPage(
     process.env.SITE,
-    `() => [(${recordInsteadOfPlaying})(${hasEcho}), (${fillAlbum})([${yearsBeen}])]`,
+    `() => [(${recordInsteadOfPlaying})({ hasEcho: ${hasEcho} }), (${fillAlbum})([${yearsBeen}])]`,
     `async () => [await (${steps})((${controls})()), await (${renderAsBase64})()]`,
   )
   return { seen, samples: new Float32Array(Uint8Array.from(Buffer.from(sound, "base64")).buffer) }
