@@ -1,45 +1,39 @@
 #!/usr/bin/env node
 // Drums twenty times a second through the last recital, looks back, and retakes the final tap.
 import assert from "node:assert/strict"
-import { record } from "./support/recording.mjs"
+import { play } from "./support/play.mjs"
 
-const { seen } = await record(
-  async ({ click, find, playTo, settle, verdict }) => {
-    const main = await find("main")
-    const tap = (seconds) => {
-      for (const [type, time] of [["keydown", seconds], ["keyup", seconds + 0.02]]) {
-        recorder.currentTime = time
-        main.dispatchEvent(new KeyboardEvent(type, { key: " ", bubbles: true }))
-      }
-    }
-    const texts = (selector) => [...document.querySelectorAll(selector)].map((it) => it.textContent)
-    const lookBackAt = async (seconds) => {
-      await playTo(seconds)
-      const aims = await verdict()
-      await click("Look back")
-      await find(".moves")
-      return { aims, slips: texts(".slips li"), moves: texts(".moves label") }
-    }
+// Each call acts at once and then waits for a frame, so nothing is drawn until the last tap.
+function drum({ aimAt, scriptedSpace }, times) {
+  const tap = (time) => [aimAt(time), scriptedSpace(true), aimAt(time + 20), scriptedSpace(false)]
+  return Promise.all(times.flatMap(tap))
+}
 
-    for (const label of ["Take your seat", "Begin"]) await click(label)
-    await playTo(0.6)
-    for (let time = 600; time <= 48_100; time += 50) tap(time / 1000)
-    const first = await lookBackAt(60)
+await play(async (page) => {
+  const lookBack = async () => {
+    await page.playToTheEnd()
+    const aims = await page.verdict()
+    await page.click("Look back")
+    await page.settle()
+    return { aims, slips: await page.texts(".slips li"), moves: await page.texts(".moves label") }
+  }
 
-    const lastMove = await find(".moves label:last-of-type")
-    lastMove.click()
-    await settle()
-    await click("Take it from here")
-    await playTo(63)
-    tap(63.575)
-    return { first, retaken: await lookBackAt(70) }
-  },
-  { yearsBeen: [1968, 1972, 1977, 1985, 1996, 2005] },
-)
+  const taps = Array.from({ length: 951 }, (_, i) => 25 + 50 * i)
+  await page.click("2006")
+  await page.begin()
+  await page.aimAt(taps[0])
+  await page.run(drum, taps)
+  const first = await lookBack()
 
-// Of the 951 taps, eight come too soon after the first twist.
-const { aims, slips, moves } = seen.first
-assert.equal(moves.length, 943)
-const [turns, hummed, notes] = aims.join().match(/\d+/g).map(Number)
-assert.equal(slips.length, turns + notes - hummed)
-assert.deepEqual(seen.retaken, seen.first)
+  // Eight of the taps come too soon after the first twist.
+  assert.equal(first.moves.length, 943)
+  const [turns, hummed, notes] = first.aims.join().match(/\d+/g).map(Number)
+  assert.equal(first.slips.length, turns + notes - hummed)
+
+  const last = taps.at(-1)
+  await page.chooseMove("last")
+  await page.begin("Take it from here", last - 3000)
+  await page.playTo(last - 600)
+  await page.hold([[last, last + 20]])
+  assert.deepEqual(await lookBack(), first)
+})

@@ -2,37 +2,37 @@
 // Noises are judged one at a time, so no heap of them may be louder than the note that hides each.
 import assert from "node:assert/strict"
 import { levelOf, part, stretchesOf } from "./support/measures.mjs"
-import { record } from "./support/recording.mjs"
+import { play } from "./support/play.mjs"
+import { recordingsOf } from "./support/recording.mjs"
 
 const firmNote = 0.08
+const twists = [[25, 35], [475, 485]]
 
 // Undoes the last toffee's two twists, and then taps at its peel, all in the opening hush.
 async function recordTaps(taps) {
-  const holds = [[600, 610], [1050, 1060], ...taps]
-  const { samples } = await record(
-    `async ({ click, hold }) => {
-      await click("Take your seat")
-      await click("Begin")
-      for (const [from, to] of ${JSON.stringify(holds)}) await hold(from / 1000, to / 1000)
-    }`,
-    { yearsBeen: [1968, 1972, 1977, 1985, 1996, 2005] },
-  )
-  return samples
+  const drum = async (page) => {
+    await page.click("2006")
+    await page.begin()
+    await page.hold([...twists, ...taps])
+    return recordingsOf(page)
+  }
+  const [recital] = await play(drum, { seconds: 4 })
+  return part(recital, recital.start, 2970)
 }
 
 function tapsEvery(gap) {
-  const starts = Array.from({ length: Math.floor(1400 / gap) }, (_, i) => 1300 + gap * i)
+  const starts = Array.from({ length: Math.floor(1400 / gap) }, (_, i) => 725 + gap * i)
   return starts.map((start) => [start, start + gap / 2])
 }
 
-const level = levelOf(part(await recordTaps(tapsEvery(100)), 2200, 2700))
+const level = levelOf(part(await recordTaps(tapsEvery(100)), 1600, 2100))
 assert(level < firmNote, `ten taps a second measure ${level}`)
 
-// What the judge counts, with the noises that overlap joined up. Each sounds 25 ms after its key.
+// What the judge counts, with the noises that overlap joined up.
 function judgedStretches(taps) {
-  const crackles = [[625, 805], [1075, 1255]]
-  const rustles = taps.map(([from]) => [from + 25, from + 175])
-  const creaks = [610, 1060, ...taps.map(([, to]) => to)].map((to) => [to + 725, to + 885])
+  const crackles = twists.map(([from]) => [from, from + 180])
+  const rustles = taps.map(([from]) => [from, from + 150])
+  const creaks = [...twists, ...taps].map(([, to]) => [to + 700, to + 860])
   const stretches = []
   for (const [start, end] of [...crackles, ...rustles, ...creaks].sort((a, b) => a[0] - b[0])) {
     const last = stretches.at(-1)
@@ -45,10 +45,10 @@ function judgedStretches(taps) {
 // At any pace, the wrapper sounds for just as long as it's judged to, and a firm note is louder.
 for (const gap of [30, 70, 130, 240]) {
   const taps = tapsEvery(gap)
-  const samples = await recordTaps(taps)
-  assert.deepEqual(stretchesOf(part(samples, 0, 3570)), judgedStretches(taps))
-  for (let start = 1300; start < 3470; start += 10) {
-    const level = levelOf(part(samples, start, start + 100))
+  const hush = await recordTaps(taps)
+  assert.deepEqual(stretchesOf(hush), judgedStretches(taps))
+  for (let start = 700; start < 2870; start += 10) {
+    const level = levelOf(part(hush, start, start + 100))
     assert(level < firmNote, `taps ${gap} ms apart measure ${level} at ${start}`)
   }
 }

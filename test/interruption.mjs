@@ -1,97 +1,97 @@
 #!/usr/bin/env node
 // Checks the real speaker when the browser stops its sound, withholds it and gives it back.
 import assert from "node:assert/strict"
-import { inPage } from "./support/chromium.mjs"
-import { levelOf, part, stretchesOf } from "./support/measures.mjs"
-import { controls, record } from "./support/recording.mjs"
+import { difference, levelOf, part, stretchesOf } from "./support/measures.mjs"
+import { play } from "./support/play.mjs"
+import { recordingsOf } from "./support/recording.mjs"
+
+async function expectCard(page, isExpected, when) {
+  await page.settle()
+  const isUp = await page.run(() => document.body.innerText.includes("The bow waits"))
+  assert.equal(isUp, isExpected, `the card is ${isUp ? "up" : "missing"} ${when}`)
+}
 
 // Browsers have two names for sound that they've stopped.
 for (const state of ["suspended", "interrupted"]) {
-  const steps = async ({ click, find, key, playTo, settle, verdict }, state) => {
-    const expectCard = async (isExpected, when) => {
-      await settle()
-      const isUp = document.body.innerText.includes("The bow waits")
-      if (isUp !== isExpected) throw new Error(`the card is ${isUp ? "up" : "missing"} ${when}`)
-    }
+  const [_abandoned, beforeTheSlip, afterTheSlip] = await play(async (page) => {
+    await page.click("1968")
+    await page.begin()
+    await page.run(() => {
+      recorder.delay = new Promise((resolve) => (window.catchUp = resolve))
+    })
+    await page.click("Pause", "Carry on", "Pause")
+    await page.begin("Start again")
+    await expectCard(page, false, "before a slow device has answered")
+    await page.run(() => catchUp())
+    await expectCard(page, false, "when a slow device answers")
 
-    recorder.delay = new Promise((resolve) => (window.catchUp = resolve))
-    for (const label of ["Pause", "Carry on", "Pause", "Start again"]) await click(label)
-    await expectCard(false, "before a slow device has answered")
-    catchUp()
-    await expectCard(false, "when a slow device answers")
+    // This press comes before the page has heard of the stop.
+    await page.playTo(1400)
+    await page.run(({ scriptedSpace }, state) => {
+      recorder.stopSound(state)
+      return scriptedSpace(true)
+    }, state)
+    await page.scriptedSpace(false)
+    await expectCard(page, true, "when the sound stops")
+    await page.click("Carry on", "Pause", "Carry on")
+    await expectCard(page, false, "while the sound is withheld")
+    for (const isDown of [true, false]) await page.scriptedSpace(isDown)
+    await page.giveSoundBack()
+    await expectCard(page, false, "when the sound comes at last")
 
-    await playTo(2)
-    recorder.stopSound(state)
-    await key("keydown", " ")
-    await key("keyup", " ")
-    await expectCard(true, "when the sound stops")
-    for (const label of ["Carry on", "Pause", "Carry on"]) await click(label)
-    await expectCard(false, "while the sound is withheld")
-    await key("keydown", " ")
-    await key("keyup", " ")
-    recorder.giveSoundBack()
-    await expectCard(false, "when the sound comes at last")
+    await page.playTo(2400)
+    await page.stopSound(state)
+    await expectCard(page, true, "when the sound stops again")
+    await page.giveSoundBack(10_000)
+    await expectCard(page, true, "when the sound is given back")
+    assert.equal(await page.run(() => recorder.state), "suspended", "the sound runs behind the card")
+    await page.click("Carry on")
+    await page.playTo(2900)
+    assert.deepEqual(await page.texts("header span"), ["0 of 22 notes heard"])
 
-    await playTo(3)
-    recorder.stopSound(state)
-    await expectCard(true, "when the sound stops again")
-    recorder.giveSoundBack()
-    recorder.currentTime += 10
-    await expectCard(true, "when the sound is given back")
-    if (recorder.state !== "suspended") throw new Error("the sound runs behind the card")
-    await click("Carry on")
-    await playTo(13.5)
-    const { innerText } = await find("header span")
-    if (innerText !== "0 of 22 notes heard") throw new Error(`the hush ends with ${innerText}`)
-
-    await playTo(60)
-    recorder.stopSound(state)
-    await expectCard(false, "on the walk home")
-    recorder.giveSoundBack()
-    await settle()
-    return [recorder.state, ...(await verdict())]
-  }
-  const { seen, samples } = await record(`async (controls) => {
-    for (const label of ["Take your seat", "Begin"]) await controls.click(label)
-    return (${steps})(controls, "${state}")
-  }`)
-  assert.deepEqual(seen, [
-    "running",
-    "Toffee still wrapped",
-    "Nobody turned round",
-    "She hums 22 of 22 notes",
-  ])
-  assert.deepEqual(stretchesOf(part(samples, 0, 14_000)), [[13_570, 14_000]])
+    await page.playToTheEnd()
+    await page.stopSound(state)
+    await expectCard(page, false, "on the walk home")
+    await page.giveSoundBack()
+    assert.equal(await page.run(() => recorder.state), "running")
+    assert.deepEqual(await page.verdict(), [
+      "Toffee still wrapped",
+      "Nobody turned round",
+      "She hums 22 of 22 notes",
+    ])
+    return recordingsOf(page)
+  })
+  assert.deepEqual(stretchesOf(beforeTheSlip), [])
+  assert.deepEqual(stretchesOf(part(afterTheSlip, afterTheSlip.start, 3400)), [[2970, 3400]])
 }
 
 // A browser may run its clock for a while before the page can stop it again. Those two seconds have
 // to be silent, and the rest has to sound as if nothing had happened.
-const yearsBeen = [1968, 1972, 1977]
-const demonstrate = async ({ click, playTo, settle }, stops) => {
-  for (const label of ["1985", "Show me how"]) await click(label)
-  for (const [index, time] of stops.entries()) {
-    await playTo(time / 1000 + 2 * index)
-    recorder.stopSound("interrupted")
-    await settle()
-    recorder.giveSoundBack()
-    recorder.currentTime += 2
-    await settle()
-    await click("Carry on")
-  }
+function recordStops(stops) {
+  return play(async (page) => {
+    await page.click("1985")
+    await page.begin("Show me how")
+    for (const time of stops) {
+      await page.playTo(time)
+      await page.stopSound()
+      await page.giveSoundBack(2000)
+      await page.click("Carry on")
+    }
+    return recordingsOf(page)
+  })
 }
-const recordStops = async (stops) =>
-  (await record(`(controls) => (${demonstrate})(controls, [${stops}])`, { yearsBeen })).samples
 
 // These fall in the hush, a crackle, a creak, bare notes, and rustles before and after they loop.
-const stops = [2000, 3750, 4700, 9000, 14_000, 21_000, 26_000, 28_000, 38_000]
-const [whole, broken] = [await recordStops([]), await recordStops(stops)]
-for (const [index, to] of [...stops, 60_000].entries()) {
-  const [from, shift] = [stops[index - 1] ?? 0, 2000 * index]
-  const expected = part(whole, from, to)
-  const error = levelOf(part(broken, from + shift, to + shift).map((it, at) => it - expected[at]))
+const stops = [1400, 3150, 4100, 8400, 13_400, 20_400, 25_400, 27_400, 37_400]
+const [[whole], pieces] = [await recordStops([]), await recordStops(stops)]
+assert.equal(pieces.length, stops.length + 1)
+for (const [index, piece] of pieces.entries()) {
+  const [from, to] = [stops[index - 1] ?? piece.start, stops[index] ?? 60_000]
+  const error = levelOf(difference(part(whole, from, to), piece))
   assert(error < 1e-6, `the sound from ${from} to ${to} is out by ${error}`)
-  assert.equal(levelOf(part(broken, to + shift + 1, to + shift + 1999)), 0, `the pause at ${to}`)
+  if (index > 0) assert.equal(levelOf(part(piece, from - 1999, from - 1)), 0, `the pause at ${from}`)
 }
+assert.equal(levelOf(part(pieces.at(-1), 59_400, 62_000)), 0, "something outlasts the applause")
 
 // Chromium's own audio clock, which a script can stop and start behind the page's back.
 function keepContext() {
@@ -102,22 +102,30 @@ function keepContext() {
     }
   }
 }
-const onRealClock = async ({ click, find, settle }) => {
-  const reach = async (state) => {
-    for (const deadline = Date.now() + 30_000; context.state !== state; await settle()) {
-      if (Date.now() > deadline) throw new Error(`the sound was never ${state}`)
-    }
-    await settle()
-    return document.body.innerText.includes("The bow waits")
+
+async function waitForSound({ settle }, state) {
+  for (const deadline = Date.now() + 30_000; context.state !== state; await settle()) {
+    if (Date.now() > deadline) throw new Error(`the sound was never ${state}`)
   }
-  for (const label of ["Take your seat", "Begin"]) await click(label)
-  const cards = [await reach("running")]
-  await context.suspend()
-  await find("h2", "The bow waits")
-  await context.resume()
-  cards.push(await reach("suspended"))
-  await click("Carry on")
-  return [...cards, await reach("running")]
 }
-const cards = await inPage(process.env.SITE, keepContext, `() => (${onRealClock})((${controls})())`)
-assert.deepEqual(cards, [false, true, false])
+
+await play(
+  async (page) => {
+    await page.run(keepContext)
+    await page.click("1968")
+    await page.begin()
+    await page.run(waitForSound, "running")
+    await expectCard(page, false, "when the real clock starts")
+    await page.run(async ({ find }) => {
+      await context.suspend()
+      await find("h2", "The bow waits")
+      await context.resume()
+    })
+    await page.run(waitForSound, "suspended")
+    await expectCard(page, true, "when the real clock is started again")
+    await page.click("Carry on")
+    await page.run(waitForSound, "running")
+    await expectCard(page, false, "when you carry on")
+  },
+  { hasRealClock: true },
+)

@@ -2,74 +2,64 @@
 // Checks that a retake is silent until its music starts, and then sounds just like the same moves
 // played straight through.
 import assert from "node:assert/strict"
-import { levelOf, part } from "./support/measures.mjs"
-import { record } from "./support/recording.mjs"
+import { difference, levelOf, part } from "./support/measures.mjs"
+import { play } from "./support/play.mjs"
+import { recordingsOf } from "./support/recording.mjs"
 
-const yearsBeen = [1968, 1972, 1977]
+async function playStraight(page, { year, kept, fresh }) {
+  await page.click(year)
+  await page.begin()
+  await page.hold([...kept, ...fresh])
+  return recordingsOf(page)
+}
 
-// The recorder's clock is at this many milliseconds when a retake's music starts.
-const restart = 60_600
-
-// Holds are in seconds, on the recital's clock. Each sounds 25 ms after its key.
-async function play({ click, find, hold, playTo, settle }, { year, first, retake }) {
-  const make = async (holds, origin) => {
-    for (const [from, to] of holds) await hold(origin + from - 0.025, origin + to - 0.025)
+// Returns the retake's recording, which is in two pieces if the sound is stopped.
+async function playRetaken(page, { year, kept, start, fresh }, stop) {
+  await page.click(year)
+  await page.begin()
+  await page.hold([...kept, [start + 3000, start + 3500]])
+  await page.playToTheEnd()
+  await page.click("Look back")
+  await page.chooseMove("last")
+  await page.begin("Take it from here", start)
+  if (stop) {
+    await page.playTo(stop)
+    await page.stopSound()
+    await page.giveSoundBack(2000)
+    await page.click("Carry on")
   }
-  for (const label of [year, "Begin"]) await click(label)
-  await make(first, 0.6)
-  if (!retake) return
-
-  await playTo(60)
-  await click("Look back")
-  ;(await find(".moves label:last-of-type")).click()
-  await settle()
-  await click("Take it from here")
-  let origin = 60.6 - retake.start
-  if (retake.stop) {
-    await playTo(origin + retake.stop)
-    recorder.stopSound("interrupted")
-    await settle()
-    recorder.giveSoundBack()
-    recorder.currentTime += 2
-    origin += 2
-    await settle()
-    await click("Carry on")
-  }
-  await make(retake.fresh, origin)
+  await page.hold(fresh)
+  const [_firstTake, _humming, ...retake] = await recordingsOf(page)
+  return retake
 }
 
-async function recordEvening(evening) {
-  const steps = `(controls) => (${play})(controls, ${JSON.stringify(evening)})`
-  return (await record(steps, { yearsBeen })).samples
-}
-
-function assertAlike(actual, expected, what) {
-  const error = levelOf(actual.map((sample, index) => sample - expected[index]))
-  assert(levelOf(expected) > 0.01 && error < 1e-6, `${what} is out by ${error}`)
-}
-
-const goodWay = [[4.5, 4.55], [7, 7.05], [10.5, 12.2], [18, 20.3]]
-const peel = { year: "1977", kept: [[3.6, 6.1]], fresh: [[9.1, 11]] }
-for (const { year, kept, start, fresh, stops = [null] } of [
+const goodWay = [[4500, 4550], [7000, 7050], [10_500, 12_200], [18_000, 20_300]]
+const peel = { year: "1977", kept: [[3600, 6100]], fresh: [[9100, 11_000]] }
+for (const evening of [
   // These start partway through a strong note, a rustle, a rustle that has looped and a crackle,
   // whose creak is still to come. The browser may stop the sound, before the music starts or after.
-  { year: "1968", kept: goodWay, start: 27, fresh: [[27.9, 29.5], [33, 33.05]] },
-  { ...peel, start: 4, stops: [null, 3.7, 5] },
-  { ...peel, start: 5.8 },
-  { year: "1985", kept: [[0.5, 0.6], [3.2, 3.4]], start: 3.3, fresh: [[6.5, 6.55]] },
+  { year: "1968", kept: goodWay, start: 27_000, fresh: [[27_900, 29_500], [33_000, 33_050]] },
+  { ...peel, start: 4000, stops: [3700, 5000] },
+  { ...peel, start: 5800 },
+  { year: "1985", kept: [[500, 600], [3200, 3400]], start: 3300, fresh: [[6500, 6550]] },
 ]) {
-  const straight = await recordEvening({ year, first: [...kept, ...fresh] })
-  const expected = part(straight, 600 + 1000 * start, 80_000)
-  for (const stop of stops) {
-    const first = [...kept, [start + 3, start + 3.5]]
-    const retaken = await recordEvening({ year, first, retake: { start, fresh, stop } })
-    const what = `${year} from ${start} s${stop ? `, stopped at ${stop} s,` : ""}`
+  const { year, start, stops = [] } = evening
+  const [straight] = await play((page) => playStraight(page, evening))
+  for (const stop of [undefined, ...stops]) {
+    const [before, after = before] = await play((page) => playRetaken(page, evening, stop))
+    const what = `${year} from ${start}${stop ? `, stopped at ${stop},` : ""}`
+    const assertSilent = (...span) => assert(levelOf(part(...span)) < 1e-6, `${what} starts early`)
+    const assertAlike = (sound, from, to) => {
+      const expected = part(straight, from, to)
+      const error = levelOf(difference(expected, sound))
+      assert(levelOf(expected) > 0.01 && error < 1e-6, `${what} is out by ${error}`)
+    }
 
-    // So much of the music comes before the two seconds for which it's stopped.
-    const [before, gap] = stop ? [Math.max(0, 1000 * (stop - start)), 2000] : [0, 0]
-    const rest = restart + before + gap
-    assert(levelOf(part(retaken, 60_200, before ? restart : rest)) < 1e-6, `${what} starts early`)
-    if (before) assertAlike(part(retaken, restart, restart + before), expected, what)
-    assertAlike(part(retaken, rest, rest + 12_000), part(expected, before, before + 12_000), what)
+    // The humming has 200 ms to fade.
+    assertSilent(before, before.start + 200, Math.min(start, before.end))
+    if (stop < start) assertSilent(after, after.start, start)
+    if (stop > start) assertAlike(before, start, stop)
+    const rest = Math.max(start, stop ?? start)
+    assertAlike(after, rest, rest + 12_000)
   }
 }

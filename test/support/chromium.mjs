@@ -36,13 +36,8 @@ function connect(browser) {
     })
 }
 
-// Runs `prepare` before the page's own script and `steps` after it, and returns what `steps` does.
-export function inPage(folder, prepare, steps) {
-  return withPage(folder, prepare, ({ run }) => run(steps))
-}
-
-// `drive` runs here and not in the page. It can `tell` the browser a command, `run` a function in
-// the page, and `reload` it.
+// Runs `prepare` in the page before its own script, and then `drive` here. That can `tell` the
+// browser a command, and `evaluate` a function in the page.
 export async function withPage(folder, prepare, drive) {
   const server = await serve(folder)
   const profile = await mkdtemp(join(tmpdir(), "toffee-"))
@@ -60,10 +55,9 @@ export async function withPage(folder, prepare, drive) {
     const tell = (method, params) => send(method, params, sessionId)
     await tell("Page.enable")
     await tell("Page.addScriptToEvaluateOnNewDocument", { source: `(${prepare})()` })
-    const reload = () => tell("Page.navigate", { url: `http://127.0.0.1:${server.address().port}/` })
-    const run = async (steps) => {
+    const evaluate = async (code) => {
       const { result, exceptionDetails } = await tell("Runtime.evaluate", {
-        expression: `(${steps})()`,
+        expression: `(${code})()`,
         awaitPromise: true,
         returnByValue: true,
         userGesture: true,
@@ -71,8 +65,8 @@ export async function withPage(folder, prepare, drive) {
       if (exceptionDetails) throw new Error(exceptionDetails.exception.description)
       return result.value
     }
-    await reload()
-    return await drive({ tell, run, reload })
+    await tell("Page.navigate", { url: `http://127.0.0.1:${server.address().port}/` })
+    return await drive({ tell, evaluate })
   } finally {
     send("Browser.close")
     await once(browser, "exit")

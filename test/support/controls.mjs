@@ -84,6 +84,19 @@ export function addControls() {
       await frame()
     },
 
+    // These two are the browser's doing. It may let its clock slip on before the page can stop it
+    // again, which the recital's clock doesn't follow.
+    async stopSound(state = "interrupted") {
+      recorder.stopSound(state)
+      await settle()
+    },
+    async giveSoundBack(slip = 0) {
+      if (slip > 0) setClock(timeAt(recorder.currentTime) - slip)
+      recorder.giveSoundBack()
+      recorder.currentTime += slip / 1000
+      await settle()
+    },
+
     // Where each noise since `begin` was told to start and to end.
     noises: () => noises,
     texts: (selector) => [...document.querySelectorAll(selector)].map((it) => it.textContent),

@@ -1,7 +1,7 @@
 // The browser's own input, so that the page gets the events that a person's hands would cause.
 const buttonBits = { left: 1, right: 2, middle: 4 }
 
-export function handsOn({ tell }) {
+export function handsOn(tell) {
   let [pointer, buttons] = [{ x: 0, y: 0 }, 0]
 
   // `timestamp` is in seconds since 1970. An old one is a press that waited for a busy page.

@@ -2,7 +2,7 @@
 import { withPage } from "./chromium.mjs"
 import { addControls } from "./controls.mjs"
 import { handsOn } from "./hands.mjs"
-import { recordInsteadOfPlaying } from "./recording.mjs"
+import { recordInsteadOfPlaying } from "./stand_in.mjs"
 
 export const years = [1968, 1972, 1977, 1985, 1996, 2005, 2006]
 
@@ -24,11 +24,12 @@ export function play(steps, { yearsBeen = years, hasRealClock = false, ...standI
     if (!${hasRealClock}) (${recordInsteadOfPlaying})(${JSON.stringify(standIn)});
     (${fillAlbum})([${yearsBeen}])
   }`
-  return withPage(process.env.SITE, prepare, async (tab) => {
-    const run = (code, ...values) => tab.run(`() => (${code})(controls, ...${JSON.stringify(values)})`)
-    const page = { run, tell: tab.tell, ...handsOn(tab) }
-    for (const name of await tab.run(addControls)) {
-      page[name] = (...values) => run((controls, name, values) => controls[name](...values), name, values)
+  return withPage(process.env.SITE, prepare, async ({ tell, evaluate }) => {
+    const run = (code, ...values) =>
+      evaluate(`() => (${code})(controls, ...${JSON.stringify(values)})`)
+    const page = { run, tell, ...handsOn(tell) }
+    for (const name of await evaluate(addControls)) {
+      page[name] = (...values) => run(`(controls, ...values) => controls.${name}(...values)`, ...values)
     }
     page.hold = async (holds, press = page.scriptedSpace) => {
       for (const [from, to] of holds) {
