@@ -3,7 +3,7 @@ import site
 import ./evening
 import ./keys { ignore_repeat }
 import ./rules/album { Album }
-import ./rules/rehearsal { perform_until }
+import ./rules/performing { perform_until }
 import ./rules/unwrapping { Unwrapping }
 import ./sound/speaker { Speaker }
 import ./sound/web_speaker { WebSpeaker }

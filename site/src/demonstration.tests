@@ -3,8 +3,9 @@ import test_tabs { BrowserTab, css, open_tab }
 import ./helpers {
   FakeSpeaker, aims, aims_met, begin_recital_of, bring, play_to, play_to_the_end, revisit,
 }
+import ./rules/performing { perform }
 import ./rules/programme { recitals }
-import ./rules/rehearsal { perfect_plan, perform }
+import ./rules/rehearsal { own_toffee_plan }
 import ./sound/speaker { Speaker }
 
 with test_tabs, Speaker = FakeSpeaker {}
@@ -36,7 +37,7 @@ test "every demonstration sounds just its plan, whenever the frames come" {
     play_to(min(piece.end, Speaker.heard + chance.below(longest_gap)))
   }
 
-  plan = perfect_plan(piece, wrapper) else panic("there's no plan")
+  plan = own_toffee_plan(piece, wrapper) else panic("there's no plan")
   expect Speaker.noises == perform(piece, wrapper, plan).noises(piece.end)
   play_to_the_end()
   expect aims_met(tab).size == 3

@@ -3,8 +3,8 @@ import storage
 import ./rules/album { Album, Memory }
 import ./rules/bringing { Offer, demonstration, offer }
 import ./rules/outcome { judge }
+import ./rules/performing { perform_until }
 import ./rules/programme { Recital, recitals }
-import ./rules/rehearsal { perform_until }
 import ./rules/unwrapping { Hold, Unwrapping }
 import ./sound/speaker { Cue, Reading, Speaker }
 import ./sound/voices { Hummer }

@@ -2,7 +2,7 @@
 import test_tabs { BrowserTab, css, open_tab, wait }
 import ./rules/listening { Noise }
 import ./rules/programme { Recital, recitals }
-import ./rules/rehearsal { perfect_plan }
+import ./rules/rehearsal { own_toffee_plan }
 import ./sound/speaker { Cue, Playback, Reading, Speaker }
 
 with Speaker = FakeSpeaker {}
@@ -123,7 +123,7 @@ pub const perfect = "Toffee unwrapped, Nobody turned round, She hums 22 of 22 no
 
 // The search's way through a recital, with its own toffee.
 pub fn perfect_holds(recital: Recital) -> List<(Int, Int)> {
-  plan = perfect_plan(recital.piece, recital.wrapper) else panic("there's no plan")
+  plan = own_toffee_plan(recital.piece, recital.wrapper) else panic("there's no plan")
   plan.map(move => (move.from, move.to))
 }
 

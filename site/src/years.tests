@@ -3,8 +3,9 @@ import ./helpers {
   FakeSpeaker, SavedWindow, aims_met, begin_first_recital, first_recital_holds, hold, hold_each,
   open_album, perfect_holds, play_to, play_to_the_end,
 }
+import ./rules/performing { perform }
 import ./rules/programme { recitals }
-import ./rules/rehearsal { perfect_plan, perform }
+import ./rules/rehearsal { own_toffee_plan }
 import ./sound/speaker { Cue, Speaker }
 
 with test_tabs, Speaker = FakeSpeaker {}
@@ -76,7 +77,7 @@ test "a demonstration plays perfectly, ignores your hands and isn't remembered" 
   play_to(500)
   tab.click(css("#chapel"))
   (piece, wrapper) = (recitals[0].piece, recitals[0].wrapper)
-  plan = perfect_plan(piece, wrapper) else panic("there's no plan")
+  plan = own_toffee_plan(piece, wrapper) else panic("there's no plan")
   for move in plan {
     play_to(move.from - 30)
     tab.click("Pause")

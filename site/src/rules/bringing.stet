@@ -1,8 +1,8 @@
 // Which toffees can be brought to which recitals. Both are given as indexes into `recitals`.
 import ./album { Album }
-import ./fitting { fitted_plan }
+import ./fitting { brought_toffee_plan }
 import ./programme { Recital, recitals }
-import ./rehearsal { perfect_plan }
+import ./rehearsal { own_toffee_plan }
 import ./unwrapping { Hold }
 
 // The searches run when the page is built, so that nobody waits for one.
@@ -10,9 +10,9 @@ const plans = recitals.map(tonight => recitals.map(other => search(tonight, othe
 
 fn search(tonight: Recital, other: Recital) -> List<Hold>? {
   if other.age == tonight.age {
-    perfect_plan(tonight.piece, tonight.wrapper)
+    own_toffee_plan(tonight.piece, tonight.wrapper)
   } else {
-    fitted_plan(tonight.piece, other.wrapper)
+    brought_toffee_plan(tonight.piece, other.wrapper)
   }
 }
 

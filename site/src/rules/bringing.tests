@@ -1,6 +1,6 @@
 import ./album { Memory }
 import ./outcome { judge }
-import ./rehearsal { perform }
+import ./performing { perform }
 
 fn album_of(years: [Int]) -> Album {
   memory = Memory { is_unwrapped: false, is_unnoticed: true, kept: [] }
@@ -22,7 +22,7 @@ test "a year's own toffee changes nothing, and keeps its demonstration" {
   number = each(0..recitals.size)
   recital = recitals[number]
   expect recital.with_toffee_of(recital) == recital
-  expect demonstration(number, number) == perfect_plan(recital.piece, recital.wrapper)
+  expect demonstration(number, number) == own_toffee_plan(recital.piece, recital.wrapper)
 }
 
 table leeway_of(year: Int, toffee_year: Int) -> Int {

@@ -1,10 +1,12 @@
-// Fits a wrapper to a piece that wasn't written for it. The rehearsal's search presses only as a
-// note begins, so it misses many such ways, and can take minutes to give up. This one may press at
-// any moment, and its only guess is which playing of a note to leave for her.
-import ./listening { Noise, NoiseKind, humming }
+// Finds a perfect way through a recital with another year's toffee, for which its piece wasn't
+// written. The search in rehearsal.stet presses only as a note begins, so it misses many such ways,
+// and can take minutes to give up. This one may press at any moment, and its only guess is which
+// playing of a note to leave for her.
+import ./leeway { leeway_ms, widened }
+import ./listening { NoiseKind, humming }
 import ./music { Note, Piece, ring_ms }
 import ./outcome { judge }
-import ./rehearsal { leeway_ms, perform }
+import ./performing { perform }
 import ./unwrapping { Hold, Wrapper, crackle_ms, creak_ms, find_edge_ms, regrip_ms }
 
 // The last has no room to spare, so that a way isn't missed for being tight.
@@ -14,7 +16,7 @@ const leeways = [leeway_ms, 50, 25, 0]
 data Stretch { from: Int, to: Int }
 
 // The search only proposes a plan. It's the judge of a real recital that accepts it.
-pub fn fitted_plan(piece: Piece, wrapper: Wrapper) -> List<Hold>? {
+pub fn brought_toffee_plan(piece: Piece, wrapper: Wrapper) -> List<Hold>? {
   for leeway in leeways {
     plan = plan_sparing(piece, wrapper, [], leeway) else continue
     if judge(piece, perform(piece, wrapper, plan)).is_perfect() { return plan }
@@ -26,10 +28,7 @@ pub fn fitted_plan(piece: Piece, wrapper: Wrapper) -> List<Hold>? {
 // If the quickest way loses a note, one of that note's playings has to be spared too.
 fn plan_sparing(piece: Piece, wrapper: Wrapper, spared: [Note], leeway: Int) -> List<Hold>? {
   plan = try quickest_plan(piece, wrapper, spared, leeway)
-  blurred = perform(piece, wrapper, plan).noises(piece.end).map(noise => {
-    Noise { ..noise, start: noise.start - leeway, end: noise.end + leeway }
-  })
-
+  blurred = widened(perform(piece, wrapper, plan).noises(piece.end), leeway)
   hummed = humming(piece, blurred)
   lost = piece.tune.first_where(tone => not hummed.has(tone)) else return plan
   for note in piece.notes.filter(it => it.place == lost.place) {

@@ -9,12 +9,13 @@ fn twice(first: Str, second: Str) -> Piece {
 }
 
 test "two twists can share a long note" {
-  plan = fitted_plan(twice("O . .", ". . ."), Wrapper { steps: [:twist, :twist] })
+  plan = brought_toffee_plan(twice("O . .", ". . ."), Wrapper { steps: [:twist, :twist] })
   expect plan == [Hold { from: 3100, to: 3200 }, Hold { from: 3650, to: 3750 }]
 }
 
 test "a note's first playing is spared if its second gives the only way" {
-  plan = fitted_plan(twice("O o .", "O . ."), Wrapper { steps: [:peel(100), :twist, :twist] })
+  plan =
+    brought_toffee_plan(twice("O o .", "O . ."), Wrapper { steps: [:peel(100), :twist, :twist] })
   expect plan
     == [Hold { from: 4100, to: 4450 }, Hold { from: 5600, to: 5700 }, Hold { from: 6150, to: 6250 }]
 }
@@ -22,14 +23,15 @@ test "a note's first playing is spared if its second gives the only way" {
 test "a way is found if it has not a millisecond to spare, and none if it needs one more" {
   // The note and its ring last 1100 ms, of which finding the edge takes 150.
   piece = twice("o . .", "o . .")
-  expect fitted_plan(piece, Wrapper { steps: [:peel(950)] }) == [Hold { from: 3000, to: 4100 }]
-  expect fitted_plan(piece, Wrapper { steps: [:peel(951)] }) is none
+  expect brought_toffee_plan(piece, Wrapper { steps: [:peel(950)] })
+    == [Hold { from: 3000, to: 4100 }]
+  expect brought_toffee_plan(piece, Wrapper { steps: [:peel(951)] }) is none
 }
 
 test "a stiff wrapper is held until its creak will be hidden, and has no way if it never is" {
   wrapper = Wrapper { steps: [:twist], is_stiff: true }
-  expect fitted_plan(twice(". O .", "o . ."), wrapper) == [Hold { from: 4100, to: 5100 }]
-  expect fitted_plan(twice(". O .", ". o ."), wrapper) is none
+  expect brought_toffee_plan(twice(". O .", "o . ."), wrapper) == [Hold { from: 4100, to: 5100 }]
+  expect brought_toffee_plan(twice(". O .", ". o ."), wrapper) is none
 }
 
 // Makes up a piece and a wrapper around some random holds, so that those holds are a perfect way.
@@ -79,14 +81,14 @@ fn built_around_a_way(seed: u64) -> (Piece, Wrapper) {
 
 test "a way is found whenever there is one" (seed: u64) {
   (piece, wrapper) = built_around_a_way(seed)
-  expect fitted_plan(piece, wrapper) is not none
+  expect brought_toffee_plan(piece, wrapper) is not none
 }
 
 test "only three of the toffees don't fit, all of them in 1977" {
   var misfits = List<(Int, Int)>()
   for tonight in recitals {
     for other in recitals {
-      if fitted_plan(tonight.piece, other.wrapper) is none {
+      if brought_toffee_plan(tonight.piece, other.wrapper) is none {
         misfits.push((tonight.year(), other.year()))
       }
     }

@@ -1,10 +1,11 @@
 import ./listening { Noise, disturbances, humming }
 import ./outcome { judge }
-import ./rehearsal { perfect_plan, perform }
+import ./performing { perform }
+import ./rehearsal { own_toffee_plan }
 import ./unwrapping { Hold, Unwrapping }
 
 fn plan_for(recital: Recital) -> List<Hold> {
-  perfect_plan(recital.piece, recital.wrapper) else panic("no plan for {recital.title}")
+  own_toffee_plan(recital.piece, recital.wrapper) else panic("no plan for {recital.title}")
 }
 
 fn expect_perfect(recital: Recital, plan: [Hold]) {

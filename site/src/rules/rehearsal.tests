@@ -6,16 +6,16 @@ fn twice(first: Str, second: Str) -> Piece {
 }
 
 test "a plan spends different notes each time round" {
-  plan = perfect_plan(twice("O . .", "O . O"), Wrapper { steps: [:twist, :twist] })
+  plan = own_toffee_plan(twice("O . .", "O . O"), Wrapper { steps: [:twist, :twist] })
   expect plan == [Hold { from: 3100, to: 3160 }, Hold { from: 6100, to: 6160 }]
 }
 
 test "there's no plan if the toffee would cost a note" {
-  expect perfect_plan(twice("O . .", "O . ."), Wrapper { steps: [:twist, :twist] }) is none
+  expect own_toffee_plan(twice("O . .", "O . ."), Wrapper { steps: [:twist, :twist] }) is none
 }
 
 test "a plan holds on to a stiff wrapper until its creak will be hidden" {
-  plan = perfect_plan(twice("O . o", ". . ."), Wrapper { steps: [:twist], is_stiff: true })
+  plan = own_toffee_plan(twice("O . o", ". . ."), Wrapper { steps: [:twist], is_stiff: true })
   expect plan == [Hold { from: 3100, to: 3600 }]
 }
 
