@@ -6,7 +6,11 @@ import ./stage { hue_of, lancet }
 
 pub const line_y = 470.0
 pub const pixels_per_ms = 0.125
-pub const outline = lancet(168, 26, 560)
+pub const half_width = 168
+pub const outline = lancet(half_width, 26, 560)
+
+// Whatever has come down this far has passed behind the sill.
+pub const out_of_sight_y = 570.0
 
 // A pane is one light across for a soft note, three for a firm one and five for a strong one.
 const light_width = 60.0
@@ -17,7 +21,7 @@ pub fn y_at(time: Int) -> F64 { line_y - F64(time - evening.now) * pixels_per_ms
 
 pub view EastWindow(children: view()) {
   live showing =
-    evening.piece.notes.filter(note => y_at(note.start) > 0.0 and y_at(note.end) < 570.0)
+    evening.piece.notes.filter(note => y_at(note.start) > 0.0 and y_at(note.end) < out_of_sight_y)
 
   <defs>
     <clipPath id="east-window"><path d={outline}/></clipPath>

@@ -4,7 +4,7 @@ import ../evening
 import ../rules/listening { Noise, is_clean, noticed_at }
 import ../rules/music { Note, Round }
 import ./glass { Heart, Pane, breadth }
-import ./marks { width_of }
+import ./marks { width_of, zigzag }
 import ./stage { lancet }
 
 const whole_width = 440
@@ -15,7 +15,7 @@ live bay = whole_width / @rounds.size
 live half_width = min(66, @bay / 2 - 18)
 
 // How much smaller each is than the east window.
-live shrink = F64(@half_width) / 168.0
+live shrink = F64(@half_width) / F64(glass.half_width)
 
 // There's room below the music for the opening hush, and above it for a noise that outlasts it.
 live last_moment = max(evening.piece.end, evening.all_noises.map(noise => noise.end).max() else 0)
@@ -99,13 +99,11 @@ view Scar(noise: Noise, is_noticed: Bool) {
   live height = F64(noise.end - noise.start) * @pace
   live half = width_of(noise.kind) * @shrink / 2.0
   live strokes = (@height / 2.5).ceil().to_int_clamped()
-  live corners = List.filled_by(@strokes + 1, i => {
-    "{if i % 2 == 0 { -@half } else { @half }},{@height * F64(i) / F64(@strokes)}"
-  })
+  live corners = zigzag(@half, @strokes, corner => @height * F64(corner) / F64(@strokes))
 
   <g class="noise {noise.kind.name}" class.noticed={is_noticed}>
     <rect x={-@half} width={2.0 * @half} height={@height}/>
-    <polyline points={@corners.join(" ")}/>
+    <polyline points={@corners}/>
     if is_noticed {
       <g transform="translate({@half_width - 2} {@height / 2.0})"><Glare/></g>
     }

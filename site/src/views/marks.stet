@@ -3,29 +3,38 @@
 import ../evening
 import ../rules/listening { Noise, NoiseKind, noticed_at }
 import ../rules/unwrapping { crackle_ms, creak_ms, find_edge_ms }
-import ./glass { breadth, pixels_per_ms, y_at }
+import ./glass { breadth, out_of_sight_y, pixels_per_ms, y_at }
 
-const zigzag_ms = 40
+const stroke_ms = 40
 
 pub fn width_of(kind: NoiseKind) -> F64 { breadth(kind.cover) - 24.0 }
 
+// The points of a line that goes from side to side, starting on the left. Its corners count from 0.
+pub fn zigzag(half_width: F64, strokes: Int, y_of: fn(Int) -> F64) -> Text {
+  corners = List.filled_by(strokes + 1, corner => {
+    "{if corner % 2 == 0 { -half_width } else { half_width }},{y_of(corner)}"
+  })
+
+  corners.join(" ")
+}
+
 pub view NoiseMarks() {
   for index, noise in evening.noises key index {
-    if y_at(noise.end) < 570.0 { <Scratch noise={noise}/> }
+    if y_at(noise.end) < out_of_sight_y { <Scratch noise={noise}/> }
   }
   if evening.hand.grip == :loose and evening.hand.step() is some(step) {
     if step != :twist {
-      <Aim kind={:rustle} start={evening.reach} length={find_edge_ms}/>
+      <AimingMark kind={:rustle} start={evening.reach} length={find_edge_ms}/>
     } else if evening.reach >= evening.hand.next_twist_at {
-      <Aim kind={:crackle} start={evening.reach} length={crackle_ms}/>
+      <AimingMark kind={:crackle} start={evening.reach} length={crackle_ms}/>
     }
   }
   if evening.hand.wrapper.is_stiff and not evening.is_eaten {
-    <Aim kind={:creak} start={evening.reach + evening.hand.beat} length={creak_ms}/>
+    <AimingMark kind={:creak} start={evening.reach + evening.hand.beat} length={creak_ms}/>
   }
 }
 
-view Aim(kind: NoiseKind, start: Int, length: Int) {
+view AimingMark(kind: NoiseKind, start: Int, length: Int) {
   live height = F64(length) * pixels_per_ms
 
   <g class="aim {kind.name}" transform="translate(0 {y_at(start + length)})">
@@ -46,22 +55,14 @@ view Aim(kind: NoiseKind, start: Int, length: Int) {
 }
 
 view Scratch(noise: Noise) {
-  live strokes = (noise.end - noise.start).ceil_div(zigzag_ms)
+  live length = noise.end - noise.start
 
-  fn zigzag() -> Text {
-    half = width_of(noise.kind) / 2.0
-    corners = List.filled_by(@strokes + 1, i => {
-      rise = F64(min(i * zigzag_ms, noise.end - noise.start)) * pixels_per_ms
-      "{if i % 2 == 0 { -half } else { half }},{-rise}"
-    })
-
-    corners.join(" ")
-  }
+  fn y_of(corner: Int) -> F64 { -(F64(min(corner * stroke_ms, @length)) * pixels_per_ms) }
 
   <polyline
     class="scratch"
     class.noticed={noticed_at(evening.piece.notes, noise) is not none}
     transform="translate(0 {y_at(noise.start)})"
-    points={zigzag()}
+    points={zigzag(width_of(noise.kind) / 2.0, @length.ceil_div(stroke_ms), corner => y_of(corner))}
   />
 }
