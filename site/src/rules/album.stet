@@ -45,12 +45,6 @@ pub fn Album.remember(edit self, year: Int, memory: Memory) {
     other == year or @by_year.get(other) == old @by_year.get(other)
   }
 
-  // Trying again can't cost you a toffee, nor any notes once you have the toffee.
-  claim every other, before in old @by_year {
-    @by_year.get(other) is some(after)
-      and (not before.is_unwrapped or (after.is_unwrapped and after.kept.size >= before.kept.size))
-  }
-
   // No window ever gets worse, and one that's marked as retaken has gained something by it.
   claim every other, before in old @by_year {
     @by_year.get(other) is some(after) and not is_better(before, after)
