@@ -1,13 +1,11 @@
-import browser
 import site
 import ./evening
-import ./keys { ignore_repeat }
+import ./gestures { hear_key_down, listen_to_space_bar }
 import ./rules/album { Album }
 import ./rules/performing { perform_until }
 import ./rules/unwrapping { Unwrapping }
 import ./sound/speaker { Speaker }
 import ./sound/web_speaker { WebSpeaker }
-import ./stamps
 import ./views/look_back { LookBackScene }
 import ./views/programme_card { ProgrammeCard }
 import ./views/recital { RecitalScene }
@@ -34,42 +32,8 @@ claim never uses evening.let_go except [evening.let_go_now, evening.demonstrate,
 claim never uses Album.remember except [evening.save_window]
 claim never uses Storage.set except [evening.save_window]
 
-fn hear_key_down(event: KeyEvent) {
-  ignore_repeat(event)
-  if evening.scene == :looking_back and event.key == "Escape" { evening.walk_on() }
-  if not evening.is_under_way or event.key != "Escape" { return }
-  event.prevent_default()
-  if not event.repeat { evening.pause() }
-}
-
-// If nothing has the focus, `on.keydown` gets a copy of the event, which has a later time stamp. So
-// the space bar is caught before it gets that far.
-fn listen_for_space_bar() {
-  window.on_keydown(event => hear_space_bar(event), capture: true)
-}
-
-fn hear_space_bar(event: KeyboardEvent) {
-  if not evening.is_under_way or evening.is_demonstration or event.key != " " { return }
-  event.prevent_default()
-  event.stop_propagation()
-  if not event.repeat { evening.press(:space_bar, stamps.of(event)) }
-}
-
-fn hear_key_up(event: KeyEvent) {
-  if not evening.is_under_way or evening.is_demonstration or event.key != " " { return }
-
-  // Some browsers would click the Pause button now, if it had the focus.
-  event.prevent_default()
-  evening.lift(:space_bar)
-}
-
 view Page() {
-  <main
-    class="dark"
-    on.mount={listen_for_space_bar()}
-    on.keydown={hear_key_down(event)}
-    on.keyup={hear_key_up(event)}
-  >
+  <main class="dark" on.mount={listen_to_space_bar()} on.keydown={hear_key_down(event)}>
     match evening.scene {
       :years => <YearsScene/>
       :seated | :playing => <RecitalScene/>

@@ -1,7 +1,7 @@
 // The printed programme, which you read before the solo begins.
 import widgets/dialog
 import ../evening
-import ../keys { ignore_repeat }
+import ../gestures { ignore_repeat }
 import ../rules/music { Loudness, Note, Piece, Round }
 import ../rules/programme { recitals }
 import ../rules/unwrapping { Step, Wrapper }

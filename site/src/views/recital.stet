@@ -1,8 +1,8 @@
 // The chapel during a recital. The whole picture is the wrapper's button.
 import browser
 import ../evening
+import ../gestures { listen_to_pointers }
 import ../rules/listening { disturbances, is_clean }
-import ../stamps
 import ./chapel { Chapel }
 import ./congregation { Congregation, Violinist }
 import ./family { InThePew, Mood }
@@ -31,44 +31,9 @@ fn bow_stroke() -> F64 {
   if index % 2 == 0 { -travel } else { travel }
 }
 
-// The picture keeps a pointer that strays off it, for as long as its main button is down. With an
-// `on.pointermove`, it would keep it until the last button was up.
-fn follow_main_button(picture: SVGSVGElement) {
-  picture.on_pointerdown(event => if event.button == 0 { press_on(picture, event) })
-
-  // While another button is down, a change to the main one comes as a move. `buttons` has a bit
-  // for each one that's down, and the lowest is the main one's.
-  picture.on_pointermove(event => {
-    if event.button != 0 or event.buttons <= 1 { return }
-    if event.buttons % 2 == 1 {
-      press_on(picture, event)
-    } else {
-      evening.lift(:pointer(event.pointer_id))
-      picture.release_pointer_capture(event.pointer_id)
-    }
-  })
-}
-
-fn press_on(picture: SVGSVGElement, event: browser.PointerEvent) {
-  evening.press(:pointer(event.pointer_id), stamps.of(event))
-
-  // This is refused if the pointer has already gone.
-  picture.set_pointer_capture(event.pointer_id) catch _ {}
-}
-
 pub view RecitalScene() {
   <Chapel/>
-  <Layer
-    id="chapel"
-    role="img"
-    aria-label="The chapel"
-    on.mount={follow_main_button(element)}
-    on.pointerup={evening.lift(:pointer(event.id))}
-    on.pointercancel={evening.lift(:pointer(event.id))}
-    // A finger that's lifted mustn't click a card that has come up under it.
-    on.touchstart.prevent={}
-    on.contextmenu.prevent={}
-  >
+  <Layer id="chapel" role="img" aria-label="The chapel" on.mount={listen_to_pointers(element)}>
     <ColoredLight/>
     <TuneSoFar/>
     <EastWindow><NoiseMarks/></EastWindow>

@@ -2,7 +2,7 @@
 import icons { Icon }
 import widgets/dialog
 import ../evening
-import ../keys { ignore_repeat }
+import ../gestures { ends_a_tap, ignore_repeat }
 import ../rules/listening { is_heard }
 import ./rose { Rose }
 
@@ -45,7 +45,6 @@ pub view Signs() {
   }
 }
 
-// A browser sends no click while another finger is down, so this button hears its own taps.
 view PauseButton() {
   <button
     class="ghost icon"
@@ -57,14 +56,4 @@ view PauseButton() {
   >
     <Icon name={icons.pause}/>
   </button>
-}
-
-// How many pixels outside a button a tap may end. A finger that's further off has slid away.
-const fingertip = 16.0
-
-fn ends_a_tap(lift: PointerEvent) -> Bool {
-  (lift.touch or lift.pen)
-    and lift.button == 0
-    and -fingertip <= lift.x <= lift.width + fingertip
-    and -fingertip <= lift.y <= lift.height + fingertip
 }
