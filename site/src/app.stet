@@ -4,6 +4,7 @@ import ./gestures { hear_key_down, listen_to_space_bar }
 import ./rules/album { Album }
 import ./rules/performing { perform_until }
 import ./rules/unwrapping { Unwrapping }
+import ./saving
 import ./sound/speaker { Speaker }
 import ./sound/web_speaker { WebSpeaker }
 import ./views/look_back { LookBackScene }
@@ -29,8 +30,8 @@ claim never uses evening.take_hold except [evening.press, evening.demonstrate, e
 claim never uses evening.let_go except [evening.let_go_now, evening.demonstrate, evening.retake]
 
 // Only this changes the album, and it can't be called with another year's toffee.
-claim never uses Album.remember except [evening.save_window]
-claim never uses Storage.set except [evening.save_window]
+claim never uses Album.remember except [saving.save_window]
+claim never uses Storage.set except [saving.save_window]
 
 view Page() {
   <main class="dark" on.mount={listen_to_space_bar()} on.keydown={hear_key_down(event)}>

@@ -1,12 +1,12 @@
 // The recital that's under way: its clock, and the toffee in your hand.
-import storage
-import ./rules/album { Album, Memory }
-import ./rules/bringing { Offer, demonstration, offer }
+import ./clock
+import ./rules/bringing { demonstration }
 import ./rules/outcome { judge }
 import ./rules/performing { perform_until }
 import ./rules/programme { Recital, recitals }
 import ./rules/unwrapping { Hold, Unwrapping }
-import ./sound/speaker { Cue, Reading, Speaker }
+import ./saving
+import ./sound/speaker { Cue, Speaker }
 import ./sound/voices { Hummer }
 import ./stamps
 
@@ -47,38 +47,27 @@ pub var retakes = 0
 var music_start = 0
 var kept: List<Hold> = []
 
-// The moment that's being heard, and how much later than that a noise made now would sound.
-pub var now = 0
-var lag = 0
-
 pub live is_demonstration = @plan is not none
-pub live is_replaying = @kept.any(move => @reach < move.to)
+pub live is_replaying = @kept.any(move => clock.reach < move.to)
 pub live is_under_way = @scene == :playing and not @is_paused
 pub live recital = recitals[@number].with_toffee_of(recitals[@toffee_number])
 pub live piece = @recital.piece
-pub live reach = @now + @lag
-pub live noises = @hand.noises(@reach)
+pub live noises = @hand.noises(clock.reach)
 pub live is_eaten = @hand.is_open() and @hand.grip == :loose
 pub live all_noises = @toffee.noises(@piece.end)
 pub live outcome = judge(@piece, @toffee)
-live is_solo_over = @now >= @piece.end
+live is_solo_over = clock.now >= @piece.end
 live hush_end = @piece.end + closing_hush_ms
 
 // The toffee as it's drawn. The page's own moves are made ahead, and shown as their times come.
 pub live hand = match @plan {
-  some(moves) => perform_until(@piece, @recital.wrapper, moves, @reach)
-  none if @is_replaying => perform_until(@piece, @recital.wrapper, @kept, @reach)
+  some(moves) => perform_until(@piece, @recital.wrapper, moves, clock.reach)
+  none if @is_replaying => perform_until(@piece, @recital.wrapper, @kept, clock.reach)
   none => @toffee
 }
 
 // Whatever happens, the toffee in your hand is the one on the programme.
 tested claim @toffee.wrapper == @recital.wrapper and @toffee.beat == @piece.beat
-
-live saved = storage.slot("toffee-album", Album {})
-
-pub fn memory_of(which: Recital) -> Memory? { @saved.value.by_year.get(which.year()) }
-
-pub fn offer_of(index: Int) -> Offer { offer(@saved.value, @number, index) }
 
 fn fresh_toffee(tonight: Recital) -> Unwrapping { Unwrapping(tonight.wrapper, tonight.piece.beat) }
 
@@ -99,7 +88,7 @@ pub fn show_programme() {
   @toffee = fresh_toffee(@recital)
   @plan = none
   @kept = []
-  @now = 0
+  clock.rewind()
 }
 
 pub fn bring_toffee_of(index: Int) {
@@ -108,7 +97,7 @@ pub fn bring_toffee_of(index: Int) {
     @toffee_number == old @toffee_number and @toffee == old @toffee
   }
 
-  if @scene != :seated or offer_of(index) is :wont_fit | :locked { return }
+  if @scene != :seated or saving.offer_of(index) is :wont_fit | :locked { return }
   @toffee_number = index
   @toffee = fresh_toffee(@recital)
 }
@@ -185,12 +174,7 @@ fn enter(next: Scene, cues: [Cue], from: Int) {
   if @is_soundless { return }
   @scene = next
   @music_start = from
-  show_moment(Speaker.clock().heard)
-}
-
-// A retake's glass waits for its music, or panes would cross the line in silence.
-fn show_moment(time: Int) {
-  @now = if @music_start > 0 { max(time, @music_start) } else { time }
+  clock.start(from)
 }
 
 // `made_at` is the event's time stamp. A slow device may hear of a press seconds later.
@@ -218,9 +202,9 @@ pub fn press(take by: Holder, made_at: Int) {
 
   if not @is_under_way or @is_demonstration or @holder is not none { return }
   waited_ms = (stamps.now() - made_at) / 1000
-  clock = Speaker.clock()
-  if clock.playback != :running { return }
-  time = clock.soonest
+  reading = Speaker.clock()
+  if reading.playback != :running { return }
+  time = reading.soonest
   if not (@music_start <= time < @piece.end) { return }
   if not (@appeared_at is some(moment) and made_at >= moment) { return }
   if time - waited_ms < @music_start { return }
@@ -312,23 +296,17 @@ task keep_time {
     frame = await Window.next_frame()
     was_over = @is_solo_over
     reading = Speaker.clock()
-    follow_clock(reading, (frame.round() - last_frame.round()).to_int_clamped())
+    clock.follow(reading, (frame.round() - last_frame.round()).to_int_clamped())
     last_frame = frame
     if not @is_under_way { continue }
 
-    if @reach >= @piece.end { let_go_now() }
-    if @is_solo_over and not was_over { remember() }
-    if @now >= @hush_end + applause_ms { hum() }
+    if clock.reach >= @piece.end { let_go_now() }
+
+    // Nothing changes the verdict once the solo is over, and you might not stay for the applause.
+    if @is_solo_over and not was_over { saving.remember_evening() }
+    if clock.now >= @hush_end + applause_ms { hum() }
     if reading.playback == :interrupted { pause() }
   }
-}
-
-// An audio clock moves in jumps. The picture moves with the frames and is steered toward it, but
-// never gets ahead of it.
-fn follow_clock(reading: Reading, elapsed: Int) {
-  behind = reading.heard - (@now + elapsed)
-  show_moment(if 0 <= behind <= 60 { @now + elapsed + behind / 6 } else { reading.heard })
-  @lag = reading.soonest - reading.heard
 }
 
 // Every move goes to the speaker during the opening hush, so that no slow frame can delay one.
@@ -346,17 +324,4 @@ fn demonstrate(moves: [Hold]) {
     take_hold(max(soonest, move.from))
     let_go(max(soonest, move.to))
   }
-}
-
-// Nothing changes the verdict once the solo is over, and you might not stay for the applause.
-fn remember() {
-  if not @is_demonstration and @toffee_number == @number { save_window() }
-}
-
-fn save_window() {
-  // The album is only for a year's own toffee.
-  proved require @toffee_number == @number
-
-  (year, memory) = (@recital.year(), Memory.of(@outcome, @retakes > 0))
-  @saved.change(it => it.remember(year, memory))
 }

@@ -1,4 +1,5 @@
 // The east window, down which the music comes. A note sounds as its pane crosses the line.
+import ../clock
 import ../evening
 import ../rules/listening { is_clean, is_last_chance }
 import ../rules/music { Loudness, Note }
@@ -17,7 +18,7 @@ const light_width = 60.0
 
 pub fn breadth(loudness: Loudness) -> F64 { light_width * F64(2 * loudness.level - 1) }
 
-pub fn y_at(time: Int) -> F64 { line_y - F64(time - evening.now) * pixels_per_ms }
+pub fn y_at(time: Int) -> F64 { line_y - F64(time - clock.now) * pixels_per_ms }
 
 pub view EastWindow(children: view()) {
   live showing =
@@ -31,7 +32,7 @@ pub view EastWindow(children: view()) {
       <g transform="translate(0 {y_at(note.end)})">
         <Pane
           note={note}
-          is_lit={note.is_bowed_at(evening.now)}
+          is_lit={note.is_bowed_at(clock.now)}
           is_clear={not is_clean(note, evening.noises)}
           is_precious={is_last_chance(note, evening.piece.notes, evening.noises)}
         />

@@ -1,5 +1,6 @@
 // The marks on the glass that show where noises have fallen, and where the next would fall. Each
 // is as broad as the pane that it needs.
+import ../clock
 import ../evening
 import ../rules/listening { Noise, NoiseKind, noticed_at }
 import ../rules/unwrapping { crackle_ms, creak_ms, find_edge_ms }
@@ -24,13 +25,13 @@ pub view NoiseMarks() {
   }
   if evening.hand.grip == :loose and evening.hand.step() is some(step) {
     if step != :twist {
-      <AimingMark kind={:rustle} start={evening.reach} length={find_edge_ms}/>
-    } else if evening.reach >= evening.hand.next_twist_at {
-      <AimingMark kind={:crackle} start={evening.reach} length={crackle_ms}/>
+      <AimingMark kind={:rustle} start={clock.reach} length={find_edge_ms}/>
+    } else if clock.reach >= evening.hand.next_twist_at {
+      <AimingMark kind={:crackle} start={clock.reach} length={crackle_ms}/>
     }
   }
   if evening.hand.wrapper.is_stiff and not evening.is_eaten {
-    <AimingMark kind={:creak} start={evening.reach + evening.hand.beat} length={creak_ms}/>
+    <AimingMark kind={:creak} start={clock.reach + evening.hand.beat} length={creak_ms}/>
   }
 }
 

@@ -5,6 +5,7 @@ import ../gestures { ignore_repeat }
 import ../rules/music { Loudness, Note, Piece, Round }
 import ../rules/programme { recitals }
 import ../rules/unwrapping { Step, Wrapper }
+import ../saving
 import ./glass { Pane }
 import ./stage { hue_of }
 
@@ -48,14 +49,14 @@ view ToffeeChoice() {
   // The chosen toffee stays on the list, even if another tab empties the album.
   live listed = List
     .filled_by(recitals.size, index => index)
-    .filter(index => evening.offer_of(index) != :locked or index == evening.toffee_number)
+    .filter(index => saving.offer_of(index) != :locked or index == evening.toffee_number)
 
   if @listed.size > 1 {
     <label class="bring">
       "Bring"
       <select value={evening.toffee_number} on.change={evening.bring_toffee_of(value)}>
         for index in @listed {
-          <option value={index} disabled={evening.offer_of(index) == :wont_fit}>
+          <option value={index} disabled={saving.offer_of(index) == :wont_fit}>
             {name_option(index)}
           </option>
         }
@@ -66,7 +67,7 @@ view ToffeeChoice() {
 
 fn name_option(index: Int) -> Text {
   name = "{recitals[index].year()} · {recitals[index].toffee}"
-  match evening.offer_of(index) {
+  match saving.offer_of(index) {
     :own => "{name} (this year’s)"
     :wont_fit => "{name} (won’t fit this tune)"
     else => name

@@ -1,5 +1,6 @@
 // The chapel during a recital. The whole picture is the wrapper's button.
 import browser
+import ../clock
 import ../evening
 import ../gestures { listen_to_pointers }
 import ../rules/listening { disturbances, is_clean }
@@ -14,9 +15,9 @@ import ./toffee { NextMove, Toffee }
 
 const glare_ms = 2000
 
-live sounding = evening.piece.note_at(evening.now)
-live noticed = disturbances(evening.piece.notes, evening.noises).filter(time => time <= evening.now)
-live is_glaring = @noticed.any(time => evening.now < time + glare_ms)
+live sounding = evening.piece.note_at(clock.now)
+live noticed = disturbances(evening.piece.notes, evening.noises).filter(time => time <= clock.now)
+live is_glaring = @noticed.any(time => clock.now < time + glare_ms)
 
 fn grans_mood() -> Mood {
   if @sounding is some(note) and not is_clean(note, evening.noises) { return :interrupted }
@@ -25,9 +26,9 @@ fn grans_mood() -> Mood {
 
 // The bow goes down on one note and up on the next, and waits where it is through a rest.
 fn bow_stroke() -> F64 {
-  index = evening.piece.notes.find_last_where(note => note.start <= evening.now) else return 1.0
+  index = evening.piece.notes.find_last_where(note => note.start <= clock.now) else return 1.0
   note = evening.piece.notes[index]
-  travel = 2.0 * min(1.0, F64(evening.now - note.start) / F64(note.end - note.start)) - 1.0
+  travel = 2.0 * min(1.0, F64(clock.now - note.start) / F64(note.end - note.start)) - 1.0
   if index % 2 == 0 { -travel } else { travel }
 }
 

@@ -1,6 +1,7 @@
 // What's shown around the edge of a recital: where it has got to, and how to pause it.
 import icons { Icon }
 import widgets/dialog
+import ../clock
 import ../evening
 import ../gestures { ends_a_tap, ignore_repeat }
 import ../rules/listening { is_heard }
@@ -8,7 +9,7 @@ import ./rose { Rose }
 
 live heard = evening.piece.tune
   .map(tone => tone.place)
-  .filter(place => is_heard(place, evening.piece.notes, evening.noises, evening.now))
+  .filter(place => is_heard(place, evening.piece.notes, evening.noises, clock.now))
 
 // A small window on the wall, which takes on color as the tune is heard.
 pub view TuneSoFar() {
@@ -20,7 +21,7 @@ pub view TuneSoFar() {
 pub view Signs() {
   <header>
     <p>
-      <b>"Round {evening.piece.round_at(evening.now)} of {evening.piece.rounds.size}"</b>
+      <b>"Round {evening.piece.round_at(clock.now)} of {evening.piece.rounds.size}"</b>
       <span>"{@heard.size} of {evening.piece.tune.size} notes heard"</span>
     </p>
     if evening.is_demonstration {

@@ -1,4 +1,5 @@
 // The toffee in your hand, and what it needs next.
+import ../clock
 import ../evening
 import ../rules/unwrapping { Step }
 
@@ -6,7 +7,7 @@ live steps = evening.hand.wrapper.steps
 
 // How far along the step at this index is, from 0 to 1.
 fn progress(index: Int) -> F64 {
-  if index == evening.hand.steps_done { return evening.hand.peeled_share(evening.reach) }
+  if index == evening.hand.steps_done { return evening.hand.peeled_share(clock.reach) }
   if index < evening.hand.steps_done { 1.0 } else { 0.0 }
 }
 
@@ -25,7 +26,7 @@ pub view Toffee() {
 
   <g
     class="toffee {evening.recital.paper.name}"
-    class.noisy={evening.noises.any(noise => noise.start <= evening.now < noise.end)}
+    class.noisy={evening.noises.any(noise => noise.start <= clock.now < noise.end)}
     class.eaten={evening.is_eaten}
     class.yours={evening.recital.is_alone}
   >
@@ -72,8 +73,8 @@ fn prompt() -> Text {
 
   is_step_over = match hand.grip {
     :loose => false
-    :twisting => hand.wrapper.is_stiff or hand.is_open() or evening.reach >= hand.next_twist_at
-    :peeling(rustle) => evening.reach >= rustle.end
+    :twisting => hand.wrapper.is_stiff or hand.is_open() or clock.reach >= hand.next_twist_at
+    :peeling(rustle) => clock.reach >= rustle.end
   }
 
   if is_step_over {

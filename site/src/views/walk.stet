@@ -1,5 +1,6 @@
 // The walk home, with the tune hummed and its window hanging in the sky.
 import icons { Icon }
+import ../clock
 import ../evening
 import ../rules/programme { recitals }
 import ./rose { Rose }
@@ -16,7 +17,7 @@ pub view WalkScene() {
 view WayHome() {
   live tune = evening.piece.tune
   live kept = evening.outcome.hummed.map(tone => tone.place)
-  live lit = @tune.first_where(tone => tone.start <= evening.now < tone.end)?.place
+  live lit = @tune.first_where(tone => tone.start <= clock.now < tone.end)?.place
 
   <Street window_y={225}>
     <Rose tune={@tune} kept={@kept} has_toffee={evening.outcome.is_unwrapped} lit={@lit}/>

@@ -3,12 +3,13 @@ import ../evening
 import ../rules/album { Memory }
 import ../rules/pieces { lullaby }
 import ../rules/programme { Recital, recitals }
+import ../saving
 import ./rose { Rose }
 import ./stage { Layer }
 import ./street { Street, Walkers }
 
 pub view YearsScene() {
-  live next = recitals.find_where(recital => evening.memory_of(recital) is none)
+  live next = recitals.find_where(recital => saving.memory_of(recital) is none)
   live latest = recitals[@next else (recitals.size - 1)]
 
   <Street window_y={510}>
@@ -41,7 +42,7 @@ pub view YearsScene() {
         disabled={number > (@next else number)}
         on.click={evening.take_seat(number)}
       >
-        <Year recital={recital} memory={evening.memory_of(recital)}/>
+        <Year recital={recital} memory={saving.memory_of(recital)}/>
       </button>
     }
   </nav>
