@@ -1,6 +1,7 @@
 import site
 import ./evening
 import ./gestures { hear_key_down, listen_to_space_bar }
+import ./hand
 import ./rules/album { Album }
 import ./rules/performing { perform_until }
 import ./rules/unwrapping { Unwrapping }
@@ -18,16 +19,16 @@ const config = site.Config { base: "./" }
 with Speaker = WebSpeaker {}
 
 // Only these two functions work the wrapper or sound it, and they claim to keep the two in step.
-// The drawing of a plan has a toffee of its own.
-claim never uses Unwrapping.press except [evening.take_hold, perform_until]
-claim never uses Unwrapping.let_go except [evening.let_go, perform_until]
-claim never uses Speaker.play except [evening.take_hold, evening.let_go]
-claim never uses Speaker.cut_short except [evening.let_go]
+// The drawing of a script has a toffee of its own.
+claim never uses Unwrapping.press except [hand.take_hold, perform_until]
+claim never uses Unwrapping.let_go except [hand.let_go, perform_until]
+claim never uses Speaker.play except [hand.take_hold, hand.let_go]
+claim never uses Speaker.cut_short except [hand.let_go]
 
 // Each of their callers claims that its move isn't too early for the speaker to act on, apart from
 // a retake, whose kept moves have the times that they had before.
-claim never uses evening.take_hold except [evening.press, evening.demonstrate, evening.retake]
-claim never uses evening.let_go except [evening.let_go_now, evening.demonstrate, evening.retake]
+claim never uses hand.take_hold except [hand.press, hand.play_script]
+claim never uses hand.let_go except [hand.let_go_now, hand.play_script]
 
 // Only this changes the album, and it can't be called with another year's toffee.
 claim never uses Album.remember except [saving.save_window]

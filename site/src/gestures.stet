@@ -1,6 +1,7 @@
 // Follows each key, finger and mouse button from its press to its release.
 import browser
 import ./evening
+import ./hand
 import ./stamps
 
 // If nothing has the focus, `on.keydown` gets a copy of the event, which has a later time stamp. So
@@ -18,7 +19,7 @@ fn press_space_bar(event: KeyboardEvent) {
   if not works_the_wrapper(event) { return }
   event.prevent_default()
   event.stop_propagation()
-  if not event.repeat { evening.press(:space_bar, stamps.of(event)) }
+  if not event.repeat { hand.press(:space_bar, stamps.of(event)) }
 }
 
 fn lift_space_bar(event: KeyboardEvent) {
@@ -26,7 +27,7 @@ fn lift_space_bar(event: KeyboardEvent) {
 
   // Some browsers would click the Pause button now, if it had the focus.
   event.prevent_default()
-  evening.lift(:space_bar)
+  hand.lift(:space_bar)
 }
 
 // Escape pauses a recital, or goes back to the walk home.
@@ -58,7 +59,7 @@ pub fn listen_to_pointers(picture: SVGSVGElement) {
 }
 
 fn press_pointer(picture: SVGSVGElement, event: browser.PointerEvent) {
-  evening.press(:pointer(event.pointer_id), stamps.of(event))
+  hand.press(:pointer(event.pointer_id), stamps.of(event))
 
   // This is refused if the pointer has already gone.
   picture.set_pointer_capture(event.pointer_id) catch _ {}
@@ -76,7 +77,7 @@ fn follow_main_button(picture: SVGSVGElement, event: browser.PointerEvent) {
   }
 }
 
-fn lift_pointer(event: browser.PointerEvent) { evening.lift(:pointer(event.pointer_id)) }
+fn lift_pointer(event: browser.PointerEvent) { hand.lift(:pointer(event.pointer_id)) }
 
 // How many pixels outside a button a tap may end. A finger that's further off has slid away.
 const fingertip = 16.0

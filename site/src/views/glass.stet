@@ -1,6 +1,7 @@
 // The east window, down which the music comes. A note sounds as its pane crosses the line.
 import ../clock
 import ../evening
+import ../hand
 import ../rules/listening { is_clean, is_last_chance }
 import ../rules/music { Loudness, Note }
 import ./stage { hue_of, lancet }
@@ -33,8 +34,8 @@ pub view EastWindow(children: view()) {
         <Pane
           note={note}
           is_lit={note.is_bowed_at(clock.now)}
-          is_clear={not is_clean(note, evening.noises)}
-          is_precious={is_last_chance(note, evening.piece.notes, evening.noises)}
+          is_clear={not is_clean(note, hand.drawn_noises)}
+          is_precious={is_last_chance(note, evening.piece.notes, hand.drawn_noises)}
         />
       </g>
     }

@@ -1,6 +1,7 @@
 // The whole solo as a row of windows, one for each round. Time climbs them as it does the east
 // window, so a note stands beside its own repeats.
 import ../evening
+import ../hand
 import ../rules/listening { Noise, is_clean, noticed_at }
 import ../rules/music { Note, Round }
 import ./glass { Heart, Pane, breadth }
@@ -18,7 +19,7 @@ live half_width = min(66, @bay / 2 - 18)
 live shrink = F64(@half_width) / F64(glass.half_width)
 
 // There's room below the music for the opening hush, and above it for a noise that outlasts it.
-live last_moment = max(evening.piece.end, evening.all_noises.map(noise => noise.end).max() else 0)
+live last_moment = max(evening.piece.end, hand.judged_noises.map(noise => noise.end).max() else 0)
 live longest_round = @rounds.map(round => round.end - round.start).max() else 0
 
 live pace = F64(sill_y - @half_width - 14)
@@ -30,7 +31,7 @@ fn y_in(round: Round, time: Int) -> F64 {
 
 // The gold line is drawn where the chosen move was pressed.
 pub view Lancets(chosen: Int?) {
-  live pressed_at = chosen.map(index => evening.toffee.moves[index].from)
+  live pressed_at = chosen.map(index => hand.judged_toffee.moves[index].from)
 
   <svg
     viewBox="0 0 {whole_width} 504"
@@ -78,10 +79,10 @@ view Lancet(round: Round, from: Int, to: Int, children: view()) {
   }
   for note in @notes {
     <g transform="translate(0 {y_in(round, note.end)}) scale({@shrink})">
-      <Pane note={note} pace={@pace / @shrink} is_clear={not is_clean(note, evening.all_noises)}/>
+      <Pane note={note} pace={@pace / @shrink} is_clear={not is_clean(note, hand.judged_noises)}/>
     </g>
   }
-  for index, noise in evening.all_noises key index {
+  for index, noise in hand.judged_noises key index {
     part = Noise { ..noise, start: max(from, noise.start), end: min(to, noise.end) }
     if part.start >= part.end { continue }
     <g transform="translate(0 {y_in(round, part.end)})">

@@ -2,6 +2,7 @@
 import icons { Icon }
 import extra/zoomable { Zoomable }
 import ../evening
+import ../hand
 import ../rules/slips { Slip, slips }
 import ./chapel { BareWall }
 import ./lancets { LancetKey, Lancets }
@@ -9,7 +10,7 @@ import ./lancets { LancetKey, Lancets }
 pub view LookBackScene() {
   // This is an index into the evening's moves.
   var chosen: Int? = none
-  live can_retake = not evening.is_demonstration and not evening.toffee.moves.is_empty()
+  live can_retake = not evening.is_demonstration and not hand.judged_toffee.moves.is_empty()
 
   <BareWall/>
   <div class="look-back">
@@ -26,7 +27,7 @@ pub view LookBackScene() {
     </figure>
     <section class="printed light" aria-label="What happened">
       <div class="pages">
-        if not evening.toffee.is_open() { <p class="left">{what_is_left()}</p> }
+        if not hand.judged_toffee.is_open() { <p class="left">{what_is_left()}</p> }
         <Slips chosen={edit @chosen}/>
         if @can_retake { <Moves chosen={edit @chosen}/> }
       </div>
@@ -36,14 +37,14 @@ pub view LookBackScene() {
 }
 
 view Slips(edit chosen: Int?) {
-  live found = slips(evening.piece, evening.all_noises)
+  live found = slips(evening.piece, hand.judged_noises)
 
   <h3>
     if @found.is_empty() { "No slips" } else { {@found.size.with_noun("slip", "slips")} }
   </h3>
   <ol class="slips">
     for index, slip in @found key index {
-      move = evening.toffee.move_behind(slip.cause)
+      move = hand.judged_toffee.move_behind(slip.cause)
       <li>
         <button class="plain" aria-pressed={@chosen == move} on.click={@chosen = move}>
           <Entry what={describe(slip)} time={slip.time}/>
@@ -56,8 +57,8 @@ view Slips(edit chosen: Int?) {
 view Moves(edit chosen: Int?) {
   <h3>"Your moves"</h3>
   <div class="moves" role="radiogroup" aria-label="Your moves">
-    for index, move in evening.toffee.moves key index {
-      is_twist = evening.all_noises[index * evening.toffee.noises_per_move()].kind == :crackle
+    for index, move in hand.judged_toffee.moves key index {
+      is_twist = hand.judged_noises[index * hand.judged_toffee.noises_per_move()].kind == :crackle
       <label>
         <input type="radio" name="move" checked={@chosen == index} on.change={@chosen = index}/>
         <Entry what="{index + 1}. {if is_twist { "Twist" } else { "Peel" }}" time={move.from}/>
@@ -92,7 +93,7 @@ view Entry(what: Str, time: Int) {
 }
 
 fn describe(slip: Slip) -> Text {
-  kind = evening.all_noises[slip.cause].kind.name
+  kind = hand.judged_noises[slip.cause].kind.name
   match slip.harm {
     :heads_turned(:no_cover) => "A {kind} had no cover"
     :heads_turned(:ran_over(ms)) => "A {kind} ran over by {ms} ms"
@@ -112,7 +113,7 @@ expect [0, 6000, 4250, 30_001].map(in_seconds) == ["0.0 s", "6.0 s", "4.25 s", "
 const numbers: List<Text> = ["no", "one", "two", "three", "four", "five", "six"]
 
 fn what_is_left() -> Text {
-  toffee = evening.toffee
+  toffee = hand.judged_toffee
   (peeling, twists) = (toffee.peeling_left(), toffee.twists_left())
   var parts = List<Text>()
   if peeling > 0 { parts.push("{in_seconds(peeling)} of peeling") }

@@ -2,6 +2,7 @@
 // is as broad as the pane that it needs.
 import ../clock
 import ../evening
+import ../hand
 import ../rules/listening { Noise, NoiseKind, noticed_at }
 import ../rules/unwrapping { crackle_ms, creak_ms, find_edge_ms }
 import ./glass { breadth, out_of_sight_y, pixels_per_ms, y_at }
@@ -20,18 +21,18 @@ pub fn zigzag(half_width: F64, strokes: Int, y_of: fn(Int) -> F64) -> Text {
 }
 
 pub view NoiseMarks() {
-  for index, noise in evening.noises key index {
+  for index, noise in hand.drawn_noises key index {
     if y_at(noise.end) < out_of_sight_y { <Scratch noise={noise}/> }
   }
-  if evening.hand.grip == :loose and evening.hand.step() is some(step) {
+  if hand.drawn_toffee.grip == :loose and hand.drawn_toffee.step() is some(step) {
     if step != :twist {
       <AimingMark kind={:rustle} start={clock.reach} length={find_edge_ms}/>
-    } else if clock.reach >= evening.hand.next_twist_at {
+    } else if clock.reach >= hand.drawn_toffee.next_twist_at {
       <AimingMark kind={:crackle} start={clock.reach} length={crackle_ms}/>
     }
   }
-  if evening.hand.wrapper.is_stiff and not evening.is_eaten {
-    <AimingMark kind={:creak} start={clock.reach + evening.hand.beat} length={creak_ms}/>
+  if hand.drawn_toffee.wrapper.is_stiff and not hand.is_eaten {
+    <AimingMark kind={:creak} start={clock.reach + hand.drawn_toffee.beat} length={creak_ms}/>
   }
 }
 

@@ -39,7 +39,7 @@ pub view ProgrammeCard() {
     }
     <div class="choices">
       <button on.click={evening.show_years()}>"All years"</button>
-      <button on.click={evening.begin(as_demonstration: true)}>"Show me how"</button>
+      <button on.click={evening.demonstrate()}>"Show me how"</button>
       <button class="primary" autofocus on.click={evening.begin()}>"Begin"</button>
     </div>
   </dialog.AlertDialog>

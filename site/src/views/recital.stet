@@ -3,6 +3,7 @@ import browser
 import ../clock
 import ../evening
 import ../gestures { listen_to_pointers }
+import ../hand
 import ../rules/listening { disturbances, is_clean }
 import ./chapel { Chapel }
 import ./congregation { Congregation, Violinist }
@@ -16,12 +17,15 @@ import ./toffee { NextMove, Toffee }
 const glare_ms = 2000
 
 live sounding = evening.piece.note_at(clock.now)
-live noticed = disturbances(evening.piece.notes, evening.noises).filter(time => time <= clock.now)
+
+live noticed =
+  disturbances(evening.piece.notes, hand.drawn_noises).filter(time => time <= clock.now)
+
 live is_glaring = @noticed.any(time => clock.now < time + glare_ms)
 
 fn grans_mood() -> Mood {
-  if @sounding is some(note) and not is_clean(note, evening.noises) { return :interrupted }
-  if evening.is_eaten { :chewing } else { :listening }
+  if @sounding is some(note) and not is_clean(note, hand.drawn_noises) { return :interrupted }
+  if hand.is_eaten { :chewing } else { :listening }
 }
 
 // The bow goes down on one note and up on the next, and waits where it is through a rest.

@@ -4,17 +4,18 @@ import widgets/dialog
 import ../clock
 import ../evening
 import ../gestures { ends_a_tap, ignore_repeat }
+import ../hand
 import ../rules/listening { is_heard }
 import ./rose { Rose }
 
 live heard = evening.piece.tune
   .map(tone => tone.place)
-  .filter(place => is_heard(place, evening.piece.notes, evening.noises, clock.now))
+  .filter(place => is_heard(place, evening.piece.notes, hand.drawn_noises, clock.now))
 
 // A small window on the wall, which takes on color as the tune is heard.
 pub view TuneSoFar() {
   <g transform="translate(392 250) scale(0.95)">
-    <Rose tune={evening.piece.tune} kept={@heard} has_toffee={evening.is_eaten}/>
+    <Rose tune={evening.piece.tune} kept={@heard} has_toffee={hand.is_eaten}/>
   </g>
 }
 

@@ -1,14 +1,15 @@
 // The toffee in your hand, and what it needs next.
 import ../clock
 import ../evening
+import ../hand
 import ../rules/unwrapping { Step }
 
-live steps = evening.hand.wrapper.steps
+live steps = hand.drawn_toffee.wrapper.steps
 
 // How far along the step at this index is, from 0 to 1.
 fn progress(index: Int) -> F64 {
-  if index == evening.hand.steps_done { return evening.hand.peeled_share(clock.reach) }
-  if index < evening.hand.steps_done { 1.0 } else { 0.0 }
+  if index == hand.drawn_toffee.steps_done { return hand.drawn_toffee.peeled_share(clock.reach) }
+  if index < hand.drawn_toffee.steps_done { 1.0 } else { 0.0 }
 }
 
 fn mean_progress(is_counted: fn(Step) -> Bool) -> F64 {
@@ -26,8 +27,8 @@ pub view Toffee() {
 
   <g
     class="toffee {evening.recital.paper.name}"
-    class.noisy={evening.noises.any(noise => noise.start <= clock.now < noise.end)}
-    class.eaten={evening.is_eaten}
+    class.noisy={hand.drawn_noises.any(noise => noise.start <= clock.now < noise.end)}
+    class.eaten={hand.is_eaten}
     class.yours={evening.recital.is_alone}
   >
     <rect class="sweet" x="-44" y="-28" width="88" height="56" rx="20"/>
@@ -61,9 +62,9 @@ view Fan(looseness: F64) {
 }
 
 fn prompt() -> Text {
-  hand = evening.hand
-  if evening.is_replaying { return "Your earlier moves are playing themselves" }
-  if evening.is_eaten {
+  toffee = hand.drawn_toffee
+  if hand.is_replaying { return "Your earlier moves are playing themselves" }
+  if hand.is_eaten {
     return if evening.recital.is_alone {
       "It tastes the same."
     } else {
@@ -71,21 +72,21 @@ fn prompt() -> Text {
     }
   }
 
-  is_step_over = match hand.grip {
+  is_step_over = match toffee.grip {
     :loose => false
-    :twisting => hand.wrapper.is_stiff or hand.is_open() or clock.reach >= hand.next_twist_at
+    :twisting => toffee.wrapper.is_stiff or toffee.is_open() or clock.reach >= toffee.next_twist_at
     :peeling(rustle) => clock.reach >= rustle.end
   }
 
   if is_step_over {
-    return if hand.wrapper.is_stiff {
+    return if toffee.wrapper.is_stiff {
       "Let go when the ring is on a middling or broad pane"
     } else {
       "Let go"
     }
   }
 
-  if hand.step() == :twist {
+  if toffee.step() == :twist {
     "Tap to twist, under the broadest panes"
   } else {
     "Hold to peel, under a middling or broad pane"
@@ -99,7 +100,7 @@ pub view NextMove() {
       for index, step in @steps key index {
         <li
           class.peel={step != :twist}
-          class.current={index == evening.hand.steps_done}
+          class.current={index == hand.drawn_toffee.steps_done}
           style.--done="{(100.0 * progress(index)).round()}%"
         >
           if step == :twist { "tap" } else { "hold" }
