@@ -83,11 +83,8 @@ fn start_take(take next: Take) {
   @is_paused = false
   hand.reset(next)
   clapping = Cue.applause(@hush_end, @hush_end + applause_ms)
-  enter(
-    :playing,
-    @piece.notes.map(note => Cue.bowed(note)) + [clapping],
-    hand.this_take.music_start,
-  )
+  cues = @piece.notes.map(note => Cue.bowed(note)) + [clapping]
+  enter(:playing, cues, hand.this_take.music_start)
   if @is_soundless { return }
   hand.note_appearance()
   if ends_a_pause { hand.ignore_second_click() }

@@ -19,7 +19,7 @@ fn press_space_bar(event: KeyboardEvent) {
   if not works_the_wrapper(event) { return }
   event.prevent_default()
   event.stop_propagation()
-  if not event.repeat { hand.press(:space_bar, stamps.of(event)) }
+  if not event.repeat { hand.press(:space_bar, stamps.made_at_us(event)) }
 }
 
 fn lift_space_bar(event: KeyboardEvent) {
@@ -59,7 +59,7 @@ pub fn listen_to_pointers(picture: SVGSVGElement) {
 }
 
 fn press_pointer(picture: SVGSVGElement, event: browser.PointerEvent) {
-  hand.press(:pointer(event.pointer_id), stamps.of(event))
+  hand.press(:pointer(event.pointer_id), stamps.made_at_us(event))
 
   // This is refused if the pointer has already gone.
   picture.set_pointer_capture(event.pointer_id) catch _ {}

@@ -3,7 +3,7 @@ import ./clock
 import ./evening
 import ./rules/performing { perform_until }
 import ./rules/programme { Recital, recitals }
-import ./rules/takes { Holder, Take }
+import ./rules/takes { Holder, Press, Take }
 import ./rules/unwrapping { Hold, Unwrapping }
 import ./sound/speaker { Speaker }
 import ./stamps
@@ -43,7 +43,7 @@ pub action note_appearance() {
   // The first frame draws the recital, which can be slow, and only the second says that it's done.
   for _ in 0..2 { _ = await Window.next_frame() }
 
-  @this_take.appeared_at_us = stamps.now()
+  @this_take.appeared_at_us = stamps.now_us()
 }
 
 pub fn ignore_second_click() { @this_take.ignore_second_click(Speaker.clock().soonest) }
@@ -52,15 +52,16 @@ pub fn ignore_second_click() { @this_take.ignore_second_click(Speaker.clock().so
 pub fn play_script() {
   // None is too early for the speaker to act on, unless it's kept, and has the time that it had.
   claim before take_hold(time) {
-    @this_take.is_retake() or (last Speaker.clock returned reading and time >= reading.soonest)
+    old @this_take.is_retake() or (last Speaker.clock returned reading and time >= reading.soonest)
   }
 
   claim before let_go(time) {
-    @this_take.is_retake() or (last Speaker.clock returned reading and time >= reading.soonest)
+    old @this_take.is_retake() or (last Speaker.clock returned reading and time >= reading.soonest)
   }
 
+  is_retake = @this_take.is_retake()
   for move in copy @this_take.script {
-    made = if @this_take.is_retake() { move } else { within_reach(move) }
+    made = if is_retake { move } else { within_reach(move) }
     take_hold(made.from)
     let_go(made.to)
   }
@@ -71,7 +72,7 @@ fn within_reach(move: Hold) -> Hold {
   Hold { from: max(soonest, move.from), to: max(soonest, move.to) }
 }
 
-// `made_at_us` is the event's time stamp. A slow device may hear of a press seconds later.
+// `made_at_us` is the event's time stamp.
 pub fn press(take by: Holder, made_at_us: Int) {
   claim before take_hold(time) {
     last Speaker.clock returned reading and time == reading.soonest
@@ -94,25 +95,19 @@ pub fn press(take by: Holder, made_at_us: Int) {
   }
 
   claim before take_hold(time) {
-    last stamps.now returned stamp
-      and stamp - made_at_us < (time - @this_take.music_start + 1) * 1000
+    last stamps.now_us returned now_us
+      and now_us - made_at_us < (time - @this_take.music_start + 1) * 1000
   }
 
-  if not evening.is_under_way or @this_take.is_demonstration or @this_take.holder is not none {
-    return
-  }
-
-  waited_ms = (stamps.now() - made_at_us) / 1000
+  if not (evening.is_under_way and @this_take.is_hand_free()) { return }
+  waited_ms = (stamps.now_us() - made_at_us) / 1000
   reading = Speaker.clock()
-  if reading.playback != :running { return }
   time = reading.soonest
-  if not (@this_take.music_start <= time < evening.piece.end) { return }
-  if not (@this_take.appeared_at_us is some(moment) and made_at_us >= moment) { return }
-  if time - waited_ms < @this_take.music_start { return }
-  if @this_take.is_script_playing_at(time) { return }
-  if by is :pointer(_) and time < @this_take.pointer_counts_from { return }
-  @this_take.holder = by
-  take_hold(time)
+  is_solo_playing = reading.playback == :running and time < evening.piece.end
+  if is_solo_playing and @this_take.accepts(Press { by, made_at_us, waited_ms, time }) {
+    @this_take.holder = by
+    take_hold(time)
+  }
 }
 
 fn take_hold(time: Int) {

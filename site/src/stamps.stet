@@ -2,8 +2,8 @@
 // stops or starts again.
 import browser
 
-pub fn of(event: Event) -> Int { in_micros(event.time_stamp) }
+pub fn made_at_us(event: Event) -> Int { in_micros(event.time_stamp) }
 
-pub fn now() -> Int { in_micros(window.performance.now()) }
+pub fn now_us() -> Int { in_micros(window.performance.now()) }
 
 fn in_micros(ms: F64) -> Int { (ms * 1000.0).round().to_int_clamped() }

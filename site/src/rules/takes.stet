@@ -12,6 +12,9 @@ const run_up_ms = 3000
 // What's pressing on the wrapper. Only the same key or finger can let go of it.
 pub type Holder = space_bar | pointer(id: Int)
 
+// A slow device may hear of a press seconds after it's made. `time` is when it would then sound.
+pub data Press { by: Holder, made_at_us: Int, waited_ms: Int, time: Int }
+
 // The defaults are what a fresh evening starts with.
 pub data Take {
   is_demonstration: Bool = false,
@@ -46,4 +49,19 @@ pub fn Take.is_script_playing_at(self, time: Int) -> Bool { @script.any(move => 
 
 pub fn Take.ignore_second_click(edit self, first_click: Int) {
   @pointer_counts_from = max(@pointer_counts_from, first_click + double_click_ms)
+}
+
+pub fn Take.is_hand_free(self) -> Bool { not @is_demonstration and @holder is none }
+
+pub fn Take.accepts(self, press: Press) -> Bool { @had_begun_by(press) and not @holds_back(press) }
+
+fn Take.had_begun_by(self, press: Press) -> Bool {
+  // A stamp that's ahead of the page's clock doesn't make a press any later.
+  made_at = press.time - max(0, press.waited_ms)
+  @appeared_at_us is some(appeared) and press.made_at_us >= appeared and made_at >= @music_start
+}
+
+fn Take.holds_back(self, press: Press) -> Bool {
+  @is_script_playing_at(press.time)
+    or (press.by is :pointer(_) and press.time < @pointer_counts_from)
 }
