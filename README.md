@@ -1,138 +1,174 @@
 # Toffee for the Slow Movement
 
-Gran would like a toffee, and the violin solo has just begun. Hide each noise of the wrapper under a loud note, but she misses every note that you cover, and hums the gaps on the way home. There are seven recitals, from 1968 to 2006. The page synthesizes all of its sound.
+This is a game for a web browser, which makes all of its own sound. Gran would like a toffee, and the violin solo has just begun. You can hide each noise of the wrapper under a loud note, but she misses every note that you cover, and her humming on the way home has gaps where they were. There are seven recitals, from 1968 to 2006, and each can be played so as to meet all three aims:
 
-It's written in Stet, whose pages are experimental, and has been tried only in Chromium.
+1. Unwrap the toffee.
+2. Turn no heads.
+3. Leave her the whole tune. It comes round more than once, so spend different notes each time.
 
-    stet run --watch                  # serves it at http://127.0.0.1:8080
-    stet prove --thorough
-    stet test --thorough --scripts    # needs Chromium, and Node 22.15 or later
-    stet build && SITE=site/tmp/site slow/cover.mjs    # after a change to the sound
-    stet release                      # writes the site to site/dist
+## Playing an evening
 
-## How to play
+With Stet installed, run this in the project's folder, and open http://127.0.0.1:8080 with your sound on.
 
-The music comes down the window as stained glass, and each note sounds as it crosses the gold line. Press anywhere, or use the space bar. Escape pauses.
+    stet run
 
-- **Tap to twist,** under the broadest panes. **Hold to peel,** under middling or broad ones. A noise under a narrow pane, or in a silence, turns heads.
-- **A stiff wrapper creaks** one beat after you let go. A ring shows where that would fall.
-- **Spend different notes each time round.** A heart marks the last chance to hear one.
+The music comes down the window as stained glass, and each note sounds as its pane crosses the gold line. A broader pane is a louder note, and a heart marks her last chance to hear one. Press anywhere on the picture, or use the space bar. Tap to twist the wrapper, and hold to peel it.
 
-"Show me how" plays a recital perfectly, though with little room to spare for anyone who copies it. "Start again" in a demonstration starts your own evening. Sitting through a solo opens the next, however it went, and you needn't stay for the applause. The browser keeps each year's best window, going first by the toffee, then the notes, then the heads, and then preferring an evening that was played straight through to a retaken one.
+To try 1968, choose **Take your seat** and then **Begin**, and make these moves. The times are on the recital's clock, by which the first note comes at 3 s.
 
-On the walk home, "Look back" shows where you slipped and why. Choose a slip or a move there, and "Take it from here" plays the evening again from just before it.
+| Time | Move | What's on the line |
+|-|-|-|
+| 0.5 s | Tap | There's nothing yet, so heads turn. |
+| 7.0 s | Tap | This is the second broad pane. |
+| 10.5 to 12.2 s | Hold | This is one long middling pane. |
+| 18.0 to 20.3 s | Hold | Four middling panes come together. |
+| 27.9 to 29.5 s | Hold | Middling panes follow the first broad one of round 2. |
+| 33.0 s | Tap | This is the next broad pane. |
 
-Once a year has a window, its programme lets you bring the toffee of another year that has one.
+After the applause, the walk home says:
 
-## Its rules
+> “Mrs Pugh had a good look at us,” she says. “It’ll give her an interest.”
+>
+> Toffee unwrapped · Heads turned once · She hums 22 of 22 notes
 
-Nothing is rounded in your favor: any noise while a note is being bowed covers that note. Twists have to be 450 ms apart, and the first 150 ms of each peel only finds the edge.
+**Look back** shows where you slipped, and lets you retake the evening from there. **Try again** starts it afresh, and it's perfect if the first tap waits for the first broad pane, at 4.5 s. **The years pass** goes on to the next recital, and **Show me how**, on any programme, plays that recital perfectly.
 
-A note can hide a noise from its start until 100 ms after its end, while it rings on. The chapel's fainter echo counts for nothing, and noises that overlap are judged one at a time. Cover follows what each ear hears, echo and all, at any sample rate from 16,000 to 96,000 Hz. It has a limit, since it doesn't quite follow the sound at a note's very edges. By its level, a strong note would hide a rustle some 15 ms sooner and 60 ms longer, and two firm notes briefly match a crackle where they overlap. A rustle and a creak together are slightly louder than the very end of a firm note's ring.
+## The rules
 
-A bar that's repeated within the tune has its own place in the humming, and hearing its twin doesn't count. Bar 1 of the Largo comes again as bar 5, but a note that's covered in bar 1 of both rounds is still a gap.
+### Noises and notes
 
-Only the mouse's main button takes hold and lets go, and it does both just as if the others were up.
+- A twist crackles, and needs a broad pane, which is a strong note. Twists have to be 450 ms apart.
+- A peel rustles, and needs at least a middling pane, which is a firm note. The first 150 ms of each hold only finds the edge.
+- A stiff wrapper creaks one beat of tonight's music after you let go, and a ring shows where that would fall. A creak needs the same cover as a rustle.
+- A note can hide a noise from its start until 100 ms after its end, while it rings on. A noise turns heads if any of it isn't hidden, and noises that overlap are judged one at a time.
+- Cover follows what each ear hears, at any sample rate from 16,000 to 96,000 Hz. The chapel's echo is too faint to hide anything.
+- Any noise while a note is being bowed covers that note, and a note that's covered every time round is lost. A bar that's repeated within the tune has its own place in the humming, so hearing bar 5 of the Largo doesn't make up for its twin, bar 1.
+- A noise is judged when it sounds, which is a little after you press. If the browser reports a slow speaker, the mark above the line moves up to show where that will be.
 
-Pausing, or leaving the tab, lets go of the wrapper, so a stiff one creaks a beat after you carry on. A tap on Pause works whatever other fingers are down, and lifting them afterward does nothing. Escape carries on too, but a click outside the pause card doesn't.
+### When a press counts
 
-If the browser stops the sound during a recital or a demonstration, the game pauses just as the Pause button pauses it. It stays paused and silent until you choose, even if the browser gives the sound back first, and "Carry on" goes on from where the music stopped. If the sound is still withheld then, or is slow to start, no card comes up and no press counts until it's back, but you can pause or leave. The walk home never pauses.
+A press counts only if all of these are true. Otherwise it's ignored, however long it's held.
 
-A press is ignored, however long it's held, if it was made before the recital appeared or before its music started. That goes by when you made it, however late a slow device hears of it, and for every button that starts an evening or a retake.
+- It was made after the recital appeared and its music started, however late a slow device hears of it.
+- The solo hasn't ended, the game isn't paused and the sound is running.
+- The page has no moves of its own left to play. That rules out all of a demonstration, and a retake until its last kept move is let go.
+- For the mouse or a finger on the picture, 500 ms have passed on the recital's clock since a pause ended or a retake's music started, since the press could be half of a double click. The space bar and the buttons don't wait.
 
-For the first 500 ms after a pause ends, a press of the mouse or a finger on the picture is ignored, however long it's held, since it could be half of a double click. That time is on the recital's clock. The space bar counts as soon as the sound is back, and the buttons work throughout.
+Only the mouse's main button takes hold and lets go, whatever others are down.
 
-A noise is judged at the moment when it sounds, which is a little after you press. With a slow speaker, the mark above the line moves up to show where that will be, if the browser reports the delay. It's a known limit that a very slow device may sound a noise a little after it's judged.
+### Pausing
 
-The hint doesn't change for the applause, or while the sound is withheld.
+Pause, Escape and leaving the tab all pause a recital or a demonstration, and so does the browser stopping the sound. The walk home never pauses. A pause lets go of the wrapper, so a stiff one creaks a beat after you carry on. A tap on Pause works whatever other fingers are down, and lifting them afterward does nothing.
 
-In high contrast, the words and buttons take your system's colors and the pictures keep their own. Each step of the wrapper then shows its progress as a bar.
+The game stays paused and silent until you choose, even if the browser gives the sound back first. "Carry on" or Escape goes on from where the music stopped, and a click outside the card does nothing. If the sound is still withheld then, or is slow to start, the game waits with no card, and you can pause or leave. "Start again" begins a fresh evening of your own, even from a demonstration.
+
+### The album
+
+Sitting through a solo opens the next year, however it went, and you needn't stay for the applause. The browser keeps each year's best window. It goes first by the toffee, then by the count of notes, then by whether heads turned at all, and then prefers an evening that was played straight through. A retaken window is marked, and one that was saved before there were retakes counts as straight through.
+
+Only the windows are saved, so an evening can't be looked back on once you leave its walk home or abandon a retake.
 
 ### Looking back
 
-"Look back" shows the solo as glass, round by round, with each noise where it sounded. It marks the noises that turned heads and every playing of a lost note, says what's left of an unopened wrapper, and lists the slips. The chosen move's gold line passes behind a lost note's heart. It's a known limit that one heart may overlap another's number, which the list of slips still gives.
+"Look back" shows the solo as glass, round by round, with each noise where it sounded. It marks the noises that turned heads and every playing of a lost note, says what's left of an unopened wrapper, and lists the slips. The chosen move has a gold line, which passes behind a lost note's heart. She hums on while you look, and Escape goes back to the walk home.
 
 - A noise that turned heads is dated at its first unhidden moment. It had "no cover" if it was never hidden. If it began hidden, it "ran over" by the time from that moment to its end. Otherwise it was "early" by the time until it was first hidden.
 - A lost note is dated when its last playing was first covered, and that noise caused it. Notes are numbered from 1, in the order that they're hummed.
 - Slips go in order of time. In a tie, turned heads come first, and other ties go to the earlier move.
 - The opening hush belongs to the first round, and the closing hush to the last. A noise that crosses into the next round is drawn in both.
-- She hums on while you look. Escape goes back to the walk home, as the button does.
 
 ### Retakes
 
-A move is a press that made a noise, with its release and any creak. "Take it from here" drops the chosen move and all later ones, which then count for nothing. A demonstration can't be retaken.
+A move is a press that made a noise, with its release and any creak. When you look back, choose a slip or a move, and "Take it from here" drops that move and all later ones, which then count for nothing. A demonstration can't be retaken.
 
-- The music starts 3 s before the dropped move's press, or at 0 if that's later, even partway through a note or a noise. The kept moves play themselves, and no pause or interruption alters them.
-- The speaker takes 0.6 s to start, as it always does, and the glass waits at the music's start meanwhile, unless that's 0. The hint says when kept moves are playing.
-- A press is ignored, however long it's held, if it comes before the music starts or before the last kept move is let go. The mouse or a finger also waits 500 ms from the music's start.
-- The walk home judges the whole evening, and counts its retakes. "Start again" and "Try again" begin a fresh evening.
-- The album marks a window that came from a retaken evening. Windows that were saved before there were retakes count as straight through. For the heads, it knows only whether they turned, and not how often.
-- Only the windows are saved. Once you leave the walk home or abandon a retake, that evening can't be looked back on.
+The music starts 3 s before the dropped move's press, or at 0 if that's later, even partway through a note or a noise. The speaker takes 0.6 s to start, and the glass waits at the music's start meanwhile, unless that's 0. The kept moves play themselves, as the hint says, and no pause or interruption alters them. The walk home judges the whole evening, and counts its retakes.
 
 ### Another year's toffee
 
-The toffee that the programme shows is the one that's drawn, sounded and judged, for the whole evening and its retakes. It brings its own paper, steps and stiffness, and a stiff one creaks a beat of tonight's music after it's let go. With its own toffee, a recital is just as it always was, and so is its demonstration.
+Once a year has a window, its programme lets you bring the toffee of another year that has one. That toffee's paper, steps and stiffness are then drawn, sounded and judged, for the whole evening and its retakes. The choice lasts until you open a year from the album or by "The years pass".
 
 - The music, the story and the company stay the year's own. The advice is left out, a perfect evening gets parting words that suit any toffee, and the walk home names the one that you brought. "It tastes the same." belongs to 2006, whichever toffee you bring.
-- An evening with another year's toffee never changes the album, and the programme says so.
-- The choice lasts until you open a year from the album or by "The years pass". It isn't saved.
-- **Three of the 42 pairings can't be chosen.** The spec says that every piece must allow the toffee, an undisturbed audience and the whole tune, and 1977's Greensleeves has too few strong notes for the twists of 1972, 1996 or 2005. Its programme lists those toffees, disabled, and says that they won't fit. Two others are possible but tight: the toffee penny in 1972, and the salt caramel in 1977.
+- Such an evening never changes the album, and the programme says so.
+- Three of the 42 pairings can't be chosen, since they can't meet all three aims. Greensleeves, in 1977, has too few strong notes for the twists of 1972, 1996 or 2005, so its programme lists those toffees, disabled, and says that they won't fit. Two others are possible but tight: the toffee penny in 1972, and the salt caramel in 1977.
 
-## What's proved, and what's tested
+### High contrast
 
-**Proved of the rules,** for any music and any noises (unless their times overflow a 64-bit number):
+In high contrast, the words and buttons take your system's colors, and the pictures keep their own. Each step of the wrapper shows its progress as a bar.
+
+## Known limits
+
+- The game has been tried only in Chromium. Its sound has been measured, but nobody has yet listened to it, or tried a real phone, a headset or an interruption such as a phone call.
+- Cover doesn't quite follow the sound at a note's very edges. By its level, a strong note would hide a rustle some 15 ms sooner and 60 ms longer, and two firm notes briefly match a crackle where they overlap. A rustle and a creak together are slightly louder than the very end of a firm note's ring. A crackle is measured by its average, and its single snaps are louder.
+- A very slow device may sound a noise a little after it's judged.
+- "Show me how" leaves little room to spare for anyone who copies it.
+- The hint doesn't change for the applause, or while the sound is withheld.
+- Pause is the only button that hears a tap while another finger is down.
+- When you look back, one heart may overlap another's number, which the list of slips still gives.
+
+## What's proved
+
+These hold for any music and any noises, unless their times overflow a 64-bit number:
 
 - Heads turn once for each noise that has even a millisecond with no loud enough note sounding or ringing over it, and for no other. Nothing hides in a silence or under a soft note.
-- The humming has exactly those notes of the tune that were played at least once with no noise over them, in order. Each has the pitch and length that the violin gave it, before it's moved down into the hummer's voice.
-- Covering a note that has a heart loses it from the humming. A noise that covers just one note, which has no heart, loses nothing.
+- The notes chosen for the humming are exactly those that were played at least once with no noise over them, in order, with the pitches and lengths that the violin gave them.
+- Covering a note that has a heart loses it. A noise that covers just one note, which has no heart, loses nothing.
 - Every noise outlasts a note's ring, so it either turns heads or covers a note.
 - Each twist that's undone has made a crackle, and no twist comes too soon after the one before. Once its edge is found, a peel gets exactly as far as it has rustled. The toffee is open only when every twist and peel is done.
-- A stiff wrapper creaks exactly a beat after it's let go, and letting go of any other brings no creak.
-- The album keeps the better of two evenings, by the toffee, then the count of notes, then whether heads turned, then whether it was played straight through. So no window ever gets worse, and the other years are left alone. That an evening is entered correctly, and saved, is only tested.
-- There's exactly one slip for each noise that turns heads. There's exactly one for each gap in the humming too, so long as the violin plays every note of the tune. Each slip has the time, reason and noise that "Looking back" gives above, and they're in that order. That the seven solos play every note, in order of time, is only tested.
+- A stiff wrapper creaks exactly a beat after it's let go, and no other wrapper creaks.
+- Given two evenings of a year, the album keeps the better. No window ever gets worse, and the other years are left alone.
+- There's exactly one slip for each noise that turns heads, and, if the violin plays every note of the tune, for each gap in the humming. Each has the time, reason, noise and order that "Looking back" gives.
 - A noise is put down to a move that was pressed just as it began, or for a creak, let go a beat before.
-- Making an evening's moves again on a fresh toffee leaves it just as far unwrapped, with the same noises. That a retake keeps the right moves, and makes them, is only tested.
-- A recital with another year's toffee has that toffee's name, paper and wrapper, no advice, and its own music, story and company. With its own toffee, it's unchanged.
-- Another year's toffee is on offer exactly when both years have windows and there's a demonstration to show. That it's the right demonstration for that toffee and tune, and that the programme lets you choose just the toffees on offer, is only tested.
+- Making an evening's moves again on a fresh toffee leaves it just as far unwrapped, with the same noises.
+- A recital with another year's toffee has that toffee's name, paper and wrapper, no advice, and its own music, story and company. With its own toffee, it has all of its own.
+- Another year's toffee is on offer exactly when both years have windows and there's a demonstration to show.
 
-**Proved of the page,** if pages run as Stet's experimental model says:
+These hold of the page, if pages run as Stet's experimental model says:
 
 - The speaker is sent each noise that the wrapper makes, and each early end of a rustle, and no others.
-- When you press or let go, it's judged at the soonest moment that the speaker says it can sound. No move is judged earlier than that, apart from those that a retake keeps. That lifting your finger or pausing does let go is only tested.
-- No press counts before the music's start, or before every move that a retake keeps has been let go. Where a retake's music starts is only tested.
-- No press counts if its time stamp is earlier than the moment noted for the recital's appearing, or if it has waited longer than the music has run. That each press has the right stamp, that the right moment is noted, and that later presses do count, is only tested.
-- No press makes a noise or undoes any of the wrapper during a pause, or while the speaker says that its sound isn't running. That it says so at the right times is only tested.
-- Every evening and retake starts with the programme's wrapper and tonight's beat, and you can choose a toffee only while the programme is open. That the programme has the toffee you chose, and that it stays in your hand whichever buttons you use, is only tested.
+- Your press or release is judged at the soonest moment that the speaker says it can sound. No move is judged earlier than that, except those that a retake keeps.
+- No press counts during a pause, while the speaker says that its sound isn't running, before the music's start, or before every kept move has been let go. Nor does one whose time stamp is earlier than the moment noted for the recital's appearing, or that has waited longer than the music has run.
+- Every evening and retake starts with the programme's wrapper and tonight's beat, and you can choose a toffee only while the programme is open.
 - Nothing is saved while another year's toffee is chosen.
 
-The proofs don't say what comes out of the speaker, or what's drawn. Nor do they check the lengths of time given above, such as the 450 ms between twists or a note's ring of 100 ms. All of that is only tested.
+## What's only tested
 
-**Checked when the page is built:** each demonstration is played through and judged, and is used only if it's perfect.
+No proof covers what comes out of the speaker, what's drawn, or the lengths of time in the rules. Tests check those, and these:
 
-**Only tested:**
+- **Each recital can be perfect,** and so can each of the 39 pairings on offer. A search finds each demonstration, which is judged when the page is built. Each still works if it's moved by 100 ms as a whole, or by 25 ms and 50 ms for the two tight pairings. A year's own also survives separate slips of 8 ms, and each recital has another way that survives 100 ms. A separate count confirms that the other three pairings can't be perfect.
+- **The verdict is of the evening that you played.** Random gestures in all seven recitals, with their own toffees and with others, are compared with a plain model that sees only what the speaker was sent. Each solo plays every note of its tune, in order.
+- **A retake keeps the right moves, and starts in the right place.** Random retaken evenings match the same moves played straight through, and so do six recordings.
+- **An evening is entered in the album correctly, and saved.** An abandoned retake leaves the album alone, and an album from before retakes still opens.
+- **The programme lets you choose just the toffees on offer.** The one that you choose gets the right demonstration, and stays in your hand whichever buttons you use.
+- **A press that should count does, and lifting or pausing lets go.** No press counts after the solo or during the 500 ms wait. Chromium's own input checks the time stamps, the moment noted for the recital's appearing, several fingers, a three-button mouse, and a double click with the processor slowed twelve times.
+- **The speaker plays what it's sent,** in time and in tune, however slowly the page is drawn. Scripts record the built page through a stand-in for the audio device. They also stop the sound, there and on Chromium's own clock, to see that the game pauses, stays silent and carries on.
+- **Cover matches the sound,** in each ear, at ten sample rates. Any 10 ms that's said to hide a noise is louder than it, and a steady note that doesn't is quieter, over 100 ms. No heap of rustles and creaks is as loud as a steady firm note.
+- **Every screen is legible in high contrast,** light and dark, with a contrast of at least 4.5.
 
-- Each of the seven recitals allows an unwrapped toffee, an undisturbed audience and a complete melody. A search finds a way, and a page test plays all seven.
-- Each also has a way that works when every press and release is up to 100 ms out. The way that "Show me how" takes is tighter: it can be moved by 100 ms as a whole, but separate slips are checked only up to 8 ms.
-- Each of the 39 pairings that can be chosen has a perfect way too, and a page test watches "Show me how" in each. Those ways can be moved by 100 ms as a whole, apart from the two tight ones, which have 25 ms and 50 ms. Separate slips aren't checked.
-- The other three pairings have no perfect way. A count of the room for their twists, which shares nothing with the search, agrees. The search also finds a way through random pieces that are built to have one.
-- A demonstration sounds just its plan, however slowly the page is drawn.
-- The page judges the recital that it played, hums the verdict's notes and lists its slips. Random gestures in all seven, each with its own toffee and with one other, are compared with a plain model that sees only what the speaker was sent.
-- A retaken evening has the noises, verdict, slips and humming of the same moves played straight through, for random evenings in all seven, each retaken twice, with its own toffee and with one other. On the real speaker, six retakes are silent until their music starts, and then match recordings of straight play, even if they start within a note or a noise, or are interrupted.
-- An abandoned retake leaves the album alone, and an album from before retakes still opens.
-- The real speaker plays what it's sent. The scripts in test/ record the built page through a stand-in for the audio device. They check where sounds and silences fall, the pitch and loudness of each violin note in 1968, the pitches of both hummers, the three noises, the creaks of a toffee that was brought, quick taps, pausing, leaving, the speaker's delay and the echo.
-- The game pauses when the browser stops the sound, and not for a slow start. A pause is silent even if the browser restarts the sound, and the rest of the recital then matches one that was never stopped. These stops are made by a script, on the stand-in and on Chromium's own audio clock. A real one, such as a phone call, hasn't been tried.
-- In each solo, any 10 ms that's said to hide a noise measures louder than that noise's average. A steady note that doesn't hide it measures quieter, over 100 ms. A crackle's single snaps are louder than its average. Noises that overlap are judged one at a time, but only one of each kind sounds at once, and a rustle and a creak together measure less than a steady firm note.
-- Those levels hold in each ear too, with the echo, from 16,000 to 96,000 Hz. The gate records all seven solos at 16,000 Hz, and one soft note at five rates. slow/cover.mjs records all seven at nine more rates. The rates are a stand-in's, and no such device has been tried.
-- Pause works with other fingers down. Random walks of a three-button mouse match a model of its main button alone. An early press is ignored after each button that starts an evening or a retake, and so is a double click with the processor slowed twelve times. These use Chromium's own input, but no real phone.
-- In high contrast, light and dark, the words and icons on each screen measure a contrast of at least 4.5, at two sizes, and the steps that are done and the chosen slip and move look it.
-- The violin and the humming are in tune, at every pitch that's played. The sound has been measured, but nobody has yet listened to it.
-- What's drawn, including the hearts, the glass that you look back on, each slip's round and what's left of the wrapper. Which gestures count, and that no press does after the piece has ended. Pausing, the 500 ms after it or a retake's start, held keys and saving.
+## For programmers
 
-## The code
+The game is written in Stet, whose pages are experimental.
 
-- site/src/rules has the music, the wrapper, the judging, the slips and the searches, with no vars or views. To add a recital, write it in pieces.stet and programme.stet, and the tests will say whether it can be played perfectly. They also need a way through it in `roomy_plans`, and list the toffees that won't fit it.
-- rehearsal.stet finds a recital's own demonstration, and fitting.stet finds one for another year's toffee. The second finds more, but its ways differ, so using it for both would change the seven demonstrations.
-- site/src/sound makes the samples, and plays them through the `Speaker` port, which is also the game's clock.
-- site/src/evening.stet has the state, and site/src/views draws it.
+    stet run --watch                  # serves it, and rebuilds it after each change
+    stet prove --thorough
+    stet test --thorough --scripts    # needs Chromium, and Node 22.15 or later
+    stet release                      # writes the site to site/dist
 
-It uses Stet's look, dialogs and icons, and extra/zoomable for the glass that you look back on. It leaves out widgets/shortcuts, which hears a key being pressed but not let go, and widgets/toasts, since the one error message belongs in the programme beside the button that caused it. The slips and moves are lists to choose from, in a fixed order, so they don't use extra/data_table, and the moves are radio buttons, which need no widgets/list_keys. The toffee is chosen with the browser's own list, since seven plain names need no widgets/combobox.
+Those tests measure the cover in every solo at 16,000 Hz, and one soft note at five rates. After a change to the sound, measure it at the other nine too:
+
+    stet build && SITE=site/tmp/site slow/cover.mjs
+
+| In site/src | What it has |
+|-|-|
+| rules/ | The music, the wrapper, the judging, the slips, the takes and the two searches, with no vars or views. |
+| evening.stet | Which recital you're at, and the way from one scene to the next. |
+| hand.stet | The take that's being played, with the toffee that's judged and the one that's drawn. |
+| gestures.stet | Each key and finger, from its press to its release. |
+| clock.stet, saving.stet | The moment that's being heard, and the album. |
+| sound/ | The samples, and the `Speaker` port that plays them and keeps the time. |
+| views/ | The pictures. |
+
+The page tests share site/src/helpers.tests, and the scripts in test/ all drive the built page by `play`, in test/support/play.mjs.
+
+To add a recital, write it in rules/pieces.stet and rules/programme.stet, and the tests will say whether it can be played perfectly. They also need a way through it in `roomy_plans`, its year in play.mjs, and a list of the toffees that won't fit it.
+
+The page uses Stet's look, dialogs and icons, and extra/zoomable for the glass that you look back on. It leaves out widgets/shortcuts, which hears a key being pressed but not let go, and widgets/toasts, since the one error message belongs beside the button that caused it. The slips and moves are lists to choose from, in a fixed order, so they don't use extra/data_table, and the moves are radio buttons, which need no widgets/list_keys. The toffee is chosen with the browser's own list, since seven plain names need no widgets/combobox.
