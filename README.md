@@ -134,14 +134,14 @@ These hold of the page, if pages run as Stet's experimental model says:
 
 No proof covers what comes out of the speaker, what's drawn, or the lengths of time in the rules. Tests check those, and these:
 
-- **Each recital can be perfect,** and so can each of the 39 pairings on offer. A search finds each demonstration, which is judged when the page is built. Each still works if it's moved by 100 ms as a whole, or by 25 ms and 50 ms for the two tight pairings. A year's own also survives separate slips of 8 ms, and each recital has another way that survives 100 ms. A separate count confirms that the other three pairings can't be perfect.
+- **Each recital can be perfect,** and so can each of the 39 pairings on offer. A search finds each demonstration, which is judged when the page is built, and sounds the same however slowly the page is drawn. Each still works if it's moved by 100 ms as a whole, or by 25 ms and 50 ms for the two tight pairings. A year's own also survives separate slips of 8 ms, and each recital has another way that survives 100 ms. A separate count confirms that the other three pairings can't be perfect.
 - **The verdict is of the evening that you played.** Random gestures in all seven recitals, with their own toffees and with others, are compared with a plain model that sees only what the speaker was sent. Each solo plays every note of its tune, in order.
 - **A retake keeps the right moves, and starts in the right place.** Random retaken evenings match the same moves played straight through, and so do six recordings.
 - **An evening is entered in the album correctly, and saved.** An abandoned retake leaves the album alone, and an album from before retakes still opens.
 - **The programme lets you choose just the toffees on offer.** The one that you choose gets the right demonstration, and stays in your hand whichever buttons you use.
 - **A press that should count does, and lifting or pausing lets go.** No press counts after the solo or during the 500 ms wait. Chromium's own input checks the time stamps, the moment noted for the recital's appearing, several fingers, a three-button mouse, and a double click with the processor slowed twelve times.
-- **The speaker plays what it's sent,** in time and in tune, however slowly the page is drawn. Scripts record the built page through a stand-in for the audio device. They also stop the sound, there and on Chromium's own clock, to see that the game pauses, stays silent and carries on.
-- **Cover matches the sound,** in each ear, at ten sample rates. Any 10 ms that's said to hide a noise is louder than it, and a steady note that doesn't is quieter, over 100 ms. No heap of rustles and creaks is as loud as a steady firm note.
+- **The speaker plays what it's sent,** in time and in tune. Scripts record the built page through a stand-in for the audio device. They also stop the sound, there and on Chromium's own clock, to see that the game pauses, stays silent and carries on.
+- **Cover matches the sound,** in each ear, at ten sample rates. Any 10 ms that's said to hide a noise is louder than it, and a steady note that doesn't is quieter, over 100 ms. A rustle and a creak together, or quick taps, are quieter than a steady firm note.
 - **Every screen is legible in high contrast,** light and dark, with a contrast of at least 4.5.
 
 ## For programmers
